@@ -69,6 +69,4 @@ pub proof fn winner_is_unique(
   claim one == other
 
   prove every end in 0..=one.size { agree_before(one, other, end) }
-  prove agree_before(one, other, one.size)
-  prove every at in 0..one.size { one[at] == other[at] }
 }

@@ -97,8 +97,6 @@ fn search(
     if is_basket(parts, quotes, rival) and keeps_up_with(next, cheapest, rival) {
       keeps_up_with(next + 1, if buys_from(rival, next) { improved } else { cheapest }, rival)
     }
-  } by {
-    cases buys_from(rival, next)
   }
 
   prove if can_complete(parts, quotes, next, cheapest) {
@@ -150,7 +148,6 @@ fn complete_basket(suppliers: [Supplier], offers: [Purchase?]) -> Basket? {
   var deliveries = List<Size>()
   for at, supplier in suppliers {
     invariant total == total_of(suppliers[..at], purchases)
-    invariant deliveries == range_list(0, at).filter(earlier => buys_from(purchases, earlier))
 
     if purchases.any(purchase => purchase.supplier == at) {
       deliveries.push(at)

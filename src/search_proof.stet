@@ -53,11 +53,6 @@ proof fn undercutting_wins(suppliers: [Supplier], one: [Purchase], rival: [Purch
   claim wins_over(suppliers, one, rival)
 
   costs_compare(one, rival)
-  prove every at in 0..suppliers.size {
-    if buys_from(one, at) { buys_from(rival, at) }
-  }
-
-  prove fees_of(suppliers, one) <= fees_of(suppliers, rival)
 }
 
 proof fn winning_is_transitive(suppliers: [Supplier], a: [Purchase], b: [Purchase], c: [Purchase]) {
@@ -68,7 +63,5 @@ proof fn winning_is_transitive(suppliers: [Supplier], a: [Purchase], b: [Purchas
     prove every end in 0..=a.size {
       if agree_before(a, c, end) { agree_before(a, b, end) and agree_before(b, c, end) }
     }
-
-    prove is_preferred(a, c)
   }
 }
