@@ -1,0 +1,55 @@
+// Asks the suppliers for quotes until the deadline (R1 to R5).
+import tasks
+import ./order { Part, Quote, Supplier }
+import ./suppliers { Suppliers }
+
+const retry_pause = 200ms
+
+pub type Slots = Int where 1 <= it <= 12
+pub type Tries = Int where 1 <= it <= 10
+
+pub data Policy { deadline: Duration, timeout: Duration?, slots: Slots, tries: Tries }
+
+pub type Status = quoted(Quote) | failed | late | unasked
+
+pub data Outcome { status: Status, calls: Int }
+
+// Returns each supplier's outcome, in order.
+pub fn gather(policy: Policy, parts: [Part], suppliers: [Supplier]) -> List<Outcome> {
+  deadline = Clock.monotonic() + policy.deadline
+
+  // Each task is a slot that's held, and `map` starts them in the list's order.
+  tasks.limit_waits(policy.deadline, () => {
+    tasks.map(suppliers, max_tasks: policy.slots, supplier => {
+      pursue(policy, deadline, supplier.name, parts)
+    })
+  })
+}
+
+// Calls one supplier until it has quoted, it's out of tries or the deadline has come.
+fn pursue(policy: Policy, deadline: MonotonicTime, name: Str, parts: [Part]) -> Outcome {
+  var calls = 0
+  while not is_over(deadline) {
+    calls += 1
+    answer = call(policy.timeout else forever, name, parts)
+    if is_over(deadline) { break }
+    if answer is some(quote) { return Outcome { status: :quoted(quote), calls } }
+    if calls == policy.tries { return Outcome { status: :failed, calls } }
+    if tasks.sleep(retry_pause) is not :woke { break }
+  }
+
+  Outcome { status: if calls == 0 { :unasked } else { :late }, calls }
+}
+
+// A timer may fire a little late, so the clock has a say too.
+fn is_over(deadline: MonotonicTime) -> Bool { tasks.is_canceled() or Clock.monotonic() >= deadline }
+
+// Returns the quote if there was one strictly before the timeout.
+fn call(timeout: Duration, name: Str, parts: [Part]) -> Quote? {
+  start = Clock.monotonic()
+  match tasks.limit_waits(timeout, () => Suppliers.ask(name, parts)) {
+    // A supplier can still answer after it was canceled.
+    :quote(quote) => if Clock.monotonic() - start < timeout { quote } else { none }
+    :failed | :timed_out | :canceled | :malformed => none
+  }
+}

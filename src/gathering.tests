@@ -1,0 +1,219 @@
+import random
+import sim
+import ./playback { Player, Replies, Reply, Script }
+
+const empty = Quote {}
+
+fn hood_at(cents: order.Cents) -> Quote { Quote { prices: Map.of_pairs([("hood", cents)]) } }
+
+fn policy(
+  deadline: Duration,
+  timeout: Duration? = none,
+  slots: Slots = 12,
+  tries: Tries = 1,
+) -> Policy {
+  Policy { deadline, timeout, slots, tries }
+}
+
+fn outcome(status: Status, calls: Int) -> Outcome { Outcome { status, calls } }
+
+fn numbered_suppliers(count: Size) -> List<Supplier> {
+  List.filled_by(count, at => Supplier { name: "s{at}", fee: 0 })
+}
+
+shared port Traffic = CallLog { begin, end, most_at_once, starts }
+
+type CallLog { under_way: Int = 0, most: Int = 0, started: List<(Text, MonotonicTime)> = [] }
+
+fn CallLog.begin(edit self, name: Str, now: MonotonicTime) {
+  @under_way += 1
+  @most = max(@most, @under_way)
+  @started.push((name, now))
+}
+
+fn CallLog.end(edit self) { @under_way -= 1 }
+fn CallLog.most_at_once(self) -> Int { @most }
+fn CallLog.starts(self) -> List<(Text, MonotonicTime)> { @started }
+
+// Logs the calls that pass through it.
+type Watcher {}
+
+Watcher is Suppliers {
+  fn ask(self, name: Str, parts: [Part]) -> Suppliers.ask {
+    Traffic.begin(name, Clock.monotonic())
+    answer = Suppliers.ask(name, parts)
+    Traffic.end()
+    answer
+  }
+}
+
+data Run {
+  outcomes: List<Outcome>,
+  took: Duration,
+  starts: List<(Text, Duration)>,
+  most_at_once: Int,
+}
+
+// Gathers from suppliers called s0, s1 and so on, each of which has a list of replies.
+fn run(policy: Policy, replies: [List<Reply>]) -> Run {
+  var script = Script()
+  for at, list in replies {
+    for reply in list { script.add("s{at}", reply) }
+  }
+
+  with Traffic = CallLog {}, Replies = take script, Suppliers = Player {} {
+    start = Clock.monotonic()
+    outcomes = with Suppliers = Watcher {} { gather(policy, [], numbered_suppliers(replies.size)) }
+    Run {
+      outcomes,
+      took: Clock.monotonic() - start,
+      starts: Traffic.starts().map(((name, time)) => (name, time - start)),
+      most_at_once: Traffic.most_at_once(),
+    }
+  }
+}
+
+fn run_exactly(policy: Policy, replies: [List<Reply>]) -> Run {
+  sim.set_max_delay(0ms)
+  run(policy, replies)
+}
+
+test "R1: free slots are taken in order, and a slot is held through a pause" {
+  ran = run_exactly(policy(1m, slots: 2, tries: 2), [
+    [:failure(100ms), :quote(1s, empty)],
+    [:quote(500ms, empty)],
+    [:quote(2s, empty)],
+    [:quote(0ms, empty)],
+  ])
+  expect ran.starts == [("s0", 0ms), ("s1", 0ms), ("s0", 300ms), ("s2", 500ms), ("s3", 1300ms)]
+  expect ran.took == 2500ms
+}
+
+test "R2: a quote counts only strictly before the deadline and the timeout" {
+  replies: List<List<Reply>> = [[:quote(599ms, hood_at(9))], [:quote(600ms, hood_at(1))]]
+  expect run_exactly(policy(600ms), replies).outcomes
+    == [outcome(:quoted(hood_at(9)), 1), outcome(:late, 1)]
+  expect run_exactly(policy(1m, timeout: 600ms), replies).outcomes
+    == [outcome(:quoted(hood_at(9)), 1), outcome(:failed, 1)]
+}
+
+test "R3: each try has its own timeout, and there's no pause after the last" {
+  ran = run_exactly(policy(1m, timeout: 400ms, tries: 3), [
+    [:quote(500ms, empty), :failure(50ms), :silent, :quote(0ms, empty)],
+  ])
+  expect ran.outcomes == [outcome(:failed, 3)]
+  expect ran.starts == [("s0", 0ms), ("s0", 600ms), ("s0", 850ms)]
+  expect ran.took == 1250ms
+}
+
+test "R4: the deadline cancels calls and pauses, and nothing more starts" {
+  ran = run_exactly(policy(1s, timeout: 5s, slots: 2, tries: 2), [
+    [:silent],
+    [:failure(900ms), :quote(0ms, empty)],
+    [:quote(0ms, empty)],
+  ])
+  expect ran.outcomes == [outcome(:late, 1), outcome(:late, 1), outcome(:unasked, 0)]
+  expect ran.starts.size == 2 and ran.took == 1s
+}
+
+test "R5: gathering ends as soon as everyone is quoted or failed" {
+  expect run_exactly(policy(10m), [[:quote(70ms, empty)], [:failure(30ms)]]).took == 70ms
+  expect run_exactly(policy(10m), []).took == 0ms
+}
+
+// Quotes after a second, even if it has been canceled.
+type Stubborn {}
+
+Stubborn is Suppliers {
+  fn ask(self, _name: Str, _parts: [Part]) -> Suppliers.ask {
+    _ = tasks.uncanceled(1m, () => tasks.sleep(1s))
+    :quote(empty)
+  }
+}
+
+test "P4: a quote doesn't count just because its supplier ignored the cancel"
+    with Suppliers = Stubborn {} {
+  one = numbered_suppliers(1)
+  expect gather(policy(500ms), [], one) == [outcome(:late, 1)]
+  expect gather(policy(1m, timeout: 500ms), [], one) == [outcome(:failed, 1)]
+}
+
+// Works out R1 to R5 by arithmetic, and returns the outcomes and when gathering ends.
+fn timetable(policy: Policy, replies: [List<Reply>]) -> (List<Outcome>, Duration) {
+  var free_at = List.filled(policy.slots, 0ms), outcomes = List<Outcome>()
+  for list in replies {
+    free_at.sort()
+    var now = free_at[0], status = Status.unasked, calls = 0
+    while now < policy.deadline {
+      (delay, quote): (Duration, Quote?) = match list.get(calls) else :silent {
+        :quote(after, given) => (after, given)
+        :failure(after) => (after, none)
+        :silent => (24h, none)
+      }
+
+      timeout = policy.timeout else 24h
+      calls += 1
+      status = :late
+      now += min(delay, timeout)
+      if now >= policy.deadline { break }
+      if delay < timeout and quote is some(given) {
+        status = :quoted(given)
+        break
+      }
+
+      if calls == policy.tries {
+        status = :failed
+        break
+      }
+
+      now += 200ms
+    }
+
+    free_at[0] = now
+    outcomes.push(outcome(status, calls))
+  }
+
+  (outcomes, min(free_at.max() else panic("there's a slot"), policy.deadline))
+}
+
+// Times are multiples of 100 ms, so that many events fall together. Each quote has its own price.
+fn random_scenario(seed: Int) -> (Policy, List<List<Reply>>) {
+  var rng = random.new(seed)
+  chosen = Policy {
+    deadline: 100ms * (1 + rng.below(30)),
+    timeout: if rng.below(3) == 0 { none } else { 100ms * (1 + rng.below(6)) },
+    slots: 1 + rng.below(if rng.below(2) == 0 { 3 } else { 12 }),
+    tries: 1 + rng.below(4),
+  }
+
+  replies = List.filled_by(rng.below(13), supplier => List<Reply>.filled_by(rng.below(5), turn => {
+    match rng.below(5) {
+      0 => :silent
+      1 | 2 => :failure(100ms * rng.below(7))
+      else => :quote(100ms * rng.below(7), hood_at(supplier * 10 + turn))
+    }
+  }))
+
+  (chosen, replies)
+}
+
+test "P3 and P4: gathering follows the timetable, and never exceeds its slots" (seed: Int) {
+  (chosen, replies) = random_scenario(seed)
+  ran = run_exactly(chosen, replies)
+  expect (ran.outcomes, ran.took) == timetable(chosen, replies)
+  expect ran.most_at_once <= chosen.slots
+  expect ran.starts.size == ran.outcomes.sum(ended => ended.calls)
+  expect ran.starts.all(((_, time)) => time < chosen.deadline)
+}
+
+test "P3 and P4: whatever the order of tasks, slots hold and late quotes don't count" {
+  ran = simulate(only: [], () => run(policy(2s, timeout: 500ms, slots: 2, tries: 2), [
+    [:quote(500ms, hood_at(1)), :quote(100ms, hood_at(9))],
+    [:failure(0ms), :quote(0ms, hood_at(9))],
+    [:silent, :quote(600ms, hood_at(1))],
+    [:quote(0ms, hood_at(9))],
+    [],
+  ]))
+  expect ran.most_at_once <= 2
+  expect ran.outcomes.all(ended => ended.calls <= 2 and ended.status != :quoted(hood_at(1)))
+}
