@@ -3,10 +3,11 @@ import tasks
 import ./order { Part, Quote, Supplier }
 import ./suppliers { Suppliers }
 
+pub const max_tries = 10
 const retry_pause = 200ms
 
 pub type Slots = Int where 1 <= it <= 12
-pub type Tries = Int where 1 <= it <= 10
+pub type Tries = Int where 1 <= it <= max_tries
 
 pub data Policy { deadline: Duration, timeout: Duration?, slots: Slots, tries: Tries }
 

@@ -14,6 +14,8 @@ pub fn Script.add(edit self, name: Str, take reply: Reply) {
   @replies.get_or_insert(name, Deque()).push_back(reply)
 }
 
+pub fn Script.reply_count(self, name: Str) -> Size { @replies.get(name)?.size else 0 }
+
 fn Script.next_reply(edit self, name: Str) -> Reply {
   edit replies = @replies.get(name) else return :silent
   replies.pop_front() else :silent
