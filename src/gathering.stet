@@ -15,6 +15,11 @@ pub type Status = quoted(Quote) | failed | late | unasked
 
 pub data Outcome { status: Status, calls: Int }
 
+// A supplier that isn't quoted has no prices that count.
+pub fn Outcome.counted_quote(self) -> Quote {
+  if @status is :quoted(quote) { quote } else { Quote {} }
+}
+
 // Returns each supplier's outcome, in order.
 pub fn gather(policy: Policy, parts: [Part], suppliers: [Supplier]) -> List<Outcome> {
   deadline = Clock.monotonic() + policy.deadline

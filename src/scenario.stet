@@ -28,6 +28,16 @@ pub table Problem    | message: LogLine {
 // There's no line number if the problem is that a line is missing.
 pub data Malformed { problem: Problem, line_number: Int? = none }
 
+pub Malformed is Shown {
+  fn text(self) -> LogLine {
+    if @line_number is some(number) {
+      "line {number}: {@problem.message}"
+    } else {
+      @problem.message
+    }
+  }
+}
+
 pub fn parse(contents: [u8]) -> Scenario {
   var draft = Draft {}, rest = contents, line_number = 0
   while not rest.is_empty() {

@@ -1,0 +1,40 @@
+// Writes the program's output.
+import ./chooser { Basket, Choice }
+import ./gathering { Outcome, Status }
+import ./order { Part, Supplier }
+
+pub fn render(parts: [Part], suppliers: [Supplier], outcomes: [Outcome], choice: Choice) -> Text {
+  var text = ""
+  for at, outcome in outcomes {
+    text.add("supplier {suppliers[at].name} {status_word(outcome.status)} {outcome.calls}\n")
+  }
+
+  match choice {
+    :basket(basket) => text.add(basket_lines(parts, suppliers, basket))
+    :missing(unpriced) => for part in unpriced { text.add("missing {part.id}\n") }
+  }
+
+  text
+}
+
+table status_word(status: Status) -> Str {
+  :quoted(_) => "quoted"
+  :failed    => "failed"
+  :late      => "late"
+  :unasked   => "unasked"
+}
+
+fn basket_lines(parts: [Part], suppliers: [Supplier], basket: Basket) -> Text {
+  var text = ""
+  for at, part in parts {
+    purchase = basket.purchases[at]
+    text.add("buy {part.id} {part.quantity} {suppliers[purchase.supplier].name} {purchase.cost}\n")
+  }
+
+  for at in basket.deliveries {
+    text.add("delivery {suppliers[at].name} {suppliers[at].fee}\n")
+  }
+
+  text.add("total {basket.total}\n")
+  text
+}
