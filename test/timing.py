@@ -1,0 +1,56 @@
+#!/usr/bin/env python3
+# Runs the built program, $PROGRAM, on a real clock and on the largest input.
+import os
+import subprocess
+import time
+
+
+def check(name, lines, exit_code, output, at_least, under):
+    with open(name, "w") as file:
+        file.writelines(line + "\n" for line in lines)
+    start = time.monotonic()
+    run = subprocess.run([os.environ["PROGRAM"], name], capture_output=True, text=True, timeout=50)
+    took = time.monotonic() - start
+    print(f"{name}: {took:.3f} s")
+    assert (run.returncode, run.stdout.splitlines(), run.stderr) == (exit_code, output, ""), run
+    assert at_least <= took < under, f"{name} took {took} s"
+
+
+# P4: neither a silent supplier nor a late, cheaper quote holds up the exit.
+check(
+    "deadline",
+    ["deadline 1000", "part hood 1", "supplier acme 0", "supplier bolt 0", "supplier cole 0",
+     "reply acme 600000 quote hood=1", "reply bolt 0 quote hood=900", "reply cole silent"],
+    0,
+    ["supplier acme late 1", "supplier bolt quoted 1", "supplier cole late 1",
+     "buy hood 1 bolt 900", "delivery bolt 0", "total 900"],
+    at_least=1, under=10,
+)
+
+# P3: twelve calls that time out take four rounds in three slots, and then the run ends early.
+names = [f"s{n}" for n in range(12)]
+check(
+    "slots",
+    ["deadline 600000", "timeout 250", "slots 3", "part hood 1"]
+    + [f"supplier {name} 0" for name in names],
+    3,
+    [f"supplier {name} failed 1" for name in names] + ["missing hood"],
+    at_least=1, under=10,
+)
+
+# Every limit at once, with 30 MB of replies. Every basket from one supplier ties.
+ids = [f"p{n}" for n in range(200)]
+prices = " ".join(f"{id}=100000000" for id in ids)
+check(
+    "largest",
+    ["deadline 600000", "tries 10"]
+    + [f"part {id} 1000" for id in ids]
+    + [f"supplier {name} 100000000" for name in names]
+    + [f"reply {name} 0 fail" for name in names] * 9
+    + [f"reply {name} 0 quote {prices}" for name in names] * 900,
+    0,
+    [f"supplier {name} quoted 10" for name in names]
+    + [f"buy {id} 1000 s0 100000000000" for id in ids]
+    + ["delivery s0 100000000", "total 20000100000000"],
+    at_least=1.8, under=30,
+)
