@@ -42,6 +42,14 @@ pub fn choose(parts: [Part], suppliers: [Supplier], quotes: [Quote]) -> Choice {
     }
   }
 
+  // Nobody pays for a delivery that brings nothing, or for one delivery twice.
+  claim if result is :basket(basket) {
+    every at, supplier in basket.deliveries {
+      basket.purchases.any(purchase => purchase.supplier == supplier)
+        and not basket.deliveries[..at].has(supplier)
+    }
+  }
+
   // It always answers. The search goes one call deeper for each supplier.
   claim terminates
   claim never panics except ["deep recursion"]
