@@ -9,6 +9,10 @@ import ./report
 import ./scenario
 import ./suppliers { Suppliers }
 
+// P4: only gathering sleeps or starts tasks, so no timer or supplier holds up the exit after it.
+claim never uses tasks except [gathering.gather]
+claim never uses Timer except [gathering.gather]
+
 fn main() -> u8 {
   [file] = Env.args() else return io.report(2, "usage: quotes SCENARIO")
   contents = io.read("{file}") catch e { return io.report(1, "cannot read: {e}") }

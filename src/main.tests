@@ -1,20 +1,24 @@
 // These tests run the real main on a simulated machine.
+import sim
 import server/scenarios { CommandResult, run_command }
 
-// Runs the command beside a file called s.txt.
-fn expect_run(arguments: Str, scenario: [u8], expected: CommandResult) {
+// Runs the command beside a file called s.txt. Only waits take time here, so `took` is exact.
+fn expect_run(arguments: Str, scenario: [u8], took: Duration, expected: CommandResult) {
   scenarios.run(main, autostart: false, files: [("s.txt", scenario)], () => {
+    sim.set_max_delay(0ms)
+    start = Clock.monotonic()
     expect run_command(arguments) == expected
+    expect Clock.monotonic() - start == took
   })
 }
 
 // `output` is without its last line end.
-fn expect_answer(scenario: Str, exit_code: u8, output: Str) {
-  expect_run("s.txt", scenario, CommandResult { exit_code, stdout: "{output}\n" })
+fn expect_answer(scenario: Str, took: Duration, exit_code: u8, output: Str) {
+  expect_run("s.txt", scenario, took, CommandResult { exit_code, stdout: "{output}\n" })
 }
 
 fn expect_refusal(arguments: Str, scenario: [u8], exit_code: u8, message: Str) {
-  expect_run(arguments, scenario, CommandResult { exit_code, stderr: "{message}\n" })
+  expect_run(arguments, scenario, 0ms, CommandResult { exit_code, stderr: "{message}\n" })
 }
 
 test "suppliers are asked at once, and a basket may be split" with scenarios {
@@ -28,6 +32,7 @@ test "suppliers are asked at once, and a basket may be split" with scenarios {
       reply acme 600 quote bumper=20000 clip=100
       reply bolt 600 quote bumper=21000 clip=40
       """,
+    took: 600ms,
     exit_code: 0,
     """
       supplier acme quoted 1
@@ -52,6 +57,7 @@ test "one delivery beats two" with scenarios {
       reply acme 100 quote hood=10000 lamp=5000
       reply bolt 100 quote lamp=4500
       """,
+    took: 100ms,
     exit_code: 0,
     """
       supplier acme quoted 1
@@ -74,6 +80,7 @@ test "a tie goes to the preferred supplier, and not the quickest" with scenarios
       reply zed 500 quote door=1000
       reply acme 0 quote door=900
       """,
+    took: 500ms,
     exit_code: 0,
     """
       supplier zed quoted 1
@@ -98,6 +105,7 @@ test "a late quote doesn't count, and a freed slot is taken" with scenarios {
       reply bolt 100 quote hood=900
       reply cole 100 quote hood=800
       """,
+    took: 800ms,
     exit_code: 0,
     """
       supplier acme late 1
@@ -126,6 +134,7 @@ test "timeouts and failures are tried again" with scenarios {
       reply bolt 0 fail
       reply bolt 0 quote hood=1
       """,
+    took: 1s,
     exit_code: 0,
     """
       supplier acme quoted 2
@@ -152,6 +161,7 @@ test "a silent supplier keeps the only slot" with scenarios {
       reply bolt silent
       reply cole 0 quote hood=800 lamp=50
       """,
+    took: 700ms,
     exit_code: 3,
     """
       supplier acme quoted 1
@@ -169,6 +179,7 @@ test "with no suppliers, every part is missing" with scenarios {
       part lamp 1
       part hood 1
       """,
+    took: 0ms,
     exit_code: 3,
     """
       missing lamp

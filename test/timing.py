@@ -8,12 +8,19 @@ import time
 def check(name, lines, exit_code, output, at_least, under):
     with open(name, "w") as file:
         file.writelines(line + "\n" for line in lines)
-    start = time.monotonic()
-    run = subprocess.run([os.environ["PROGRAM"], name], capture_output=True, text=True, timeout=50)
-    took = time.monotonic() - start
-    print(f"{name}: {took:.3f} s")
-    assert (run.returncode, run.stdout.splitlines(), run.stderr) == (exit_code, output, ""), run
-    assert at_least <= took < under, f"{name} took {took} s"
+    # A busy machine can only make a run slower, so one prompt run is enough. Each has to be right.
+    for _ in range(5):
+        start = time.monotonic()
+        run = subprocess.run(
+            [os.environ["PROGRAM"], name], capture_output=True, text=True, timeout=50
+        )
+        took = time.monotonic() - start
+        print(f"{name}: {took:.3f} s")
+        assert (run.returncode, run.stdout.splitlines(), run.stderr) == (exit_code, output, ""), run
+        assert took >= at_least, f"{name} took only {took} s"
+        if took < under:
+            return
+    raise AssertionError(f"{name} never took under {under} s")
 
 
 # P4: neither a silent supplier nor a late, cheaper quote holds up the exit.
@@ -24,7 +31,7 @@ check(
     0,
     ["supplier acme late 1", "supplier bolt quoted 1", "supplier cole late 1",
      "buy hood 1 bolt 900", "delivery bolt 0", "total 900"],
-    at_least=1, under=10,
+    at_least=1, under=1.2,
 )
 
 # P3: twelve calls that time out take four rounds in three slots, and then the run ends early.
@@ -35,7 +42,7 @@ check(
     + [f"supplier {name} 0" for name in names],
     3,
     [f"supplier {name} failed 1" for name in names] + ["missing hood"],
-    at_least=1, under=10,
+    at_least=1, under=1.2,
 )
 
 # Every limit at once, with 30 MB of replies. Every basket from one supplier ties.
