@@ -3,6 +3,7 @@ import sim
 import ./playback { Player, Replies, Reply, Script }
 
 const empty = Quote {}
+const wanted: List<Part> = [Part { id: "hood", quantity: 1 }, Part { id: "clip", quantity: 10 }]
 
 fn hood_at(cents: order.Cents) -> Quote { Quote { prices: Map.of_pairs([("hood", cents)]) } }
 
@@ -35,11 +36,12 @@ fn CallLog.end(edit self) { @under_way -= 1 }
 fn CallLog.most_at_once(self) -> Int { @most }
 fn CallLog.starts(self) -> List<(Text, MonotonicTime)> { @started }
 
-// Logs the calls that pass through it.
+// Logs the calls that pass through it, and checks that each carries the whole order.
 type Watcher {}
 
 Watcher is Suppliers {
   fn ask(self, name: Str, parts: [Part]) -> Suppliers.ask {
+    expect parts == wanted
     Traffic.begin(name, Clock.monotonic())
     answer = Suppliers.ask(name, parts)
     Traffic.end()
@@ -63,7 +65,10 @@ fn run(policy: Policy, replies: [List<Reply>]) -> Run {
 
   with Traffic = CallLog {}, Replies = take script, Suppliers = Player {} {
     start = Clock.monotonic()
-    outcomes = with Suppliers = Watcher {} { gather(policy, [], numbered_suppliers(replies.size)) }
+    outcomes = with Suppliers = Watcher {} {
+      gather(policy, wanted, numbered_suppliers(replies.size))
+    }
+
     Run {
       outcomes,
       took: Clock.monotonic() - start,
