@@ -143,6 +143,71 @@ test "P4: a quote doesn't count just because its supplier ignored the cancel"
   expect gather(policy(1m, timeout: 500ms), [], one) == [outcome(:failed, 1)]
 }
 
+// A timer can fire late. Here the clock jumps ahead during each call, and the timers don't notice.
+shared port Jumps = JumpLog { add, total }
+
+type JumpLog { sum: Duration = 0ms }
+
+fn JumpLog.add(edit self, jump: Duration) { @sum += jump }
+fn JumpLog.total(self) -> Duration { @sum }
+
+type JumpingClock {}
+
+JumpingClock is Clock {
+  forward now, monotonic_micros
+  fn monotonic(self) -> MonotonicTime { Clock.monotonic() + Jumps.total() }
+}
+
+type Jumper { delay: Duration, answer: Suppliers.ask }
+
+Jumper is Suppliers {
+  fn ask(self, _name: Str, _parts: [Part]) -> Suppliers.ask {
+    Jumps.add(@delay)
+    @answer
+  }
+}
+
+// Gathers from two suppliers, who both give this answer after this delay, before any timer fires.
+fn run_ahead_of_timers(policy: Policy, delay: Duration, answer: Suppliers.ask) -> List<Outcome> {
+  sim.set_max_delay(0ms)
+  with Jumps = JumpLog {}, Clock = JumpingClock {}, Suppliers = Jumper { delay, answer } {
+    gather(policy, wanted, numbered_suppliers(2))
+  }
+}
+
+test "R2 and R4: the deadline holds even if its timer hasn't fired" {
+  one_by_one = policy(1s, slots: 1)
+  expect run_ahead_of_timers(one_by_one, 999ms, :quote(empty))
+    == [outcome(:quoted(empty), 1), outcome(:late, 1)]
+  expect run_ahead_of_timers(one_by_one, each(1s, 1001ms, 1h), each(:quote(empty), :failed))
+    == [outcome(:late, 1), outcome(:unasked, 0)]
+}
+
+test "R4: a pause that ends at the deadline starts no call, even if its timer hasn't fired" {
+  retrying = policy(1s, slots: 1, tries: 2)
+  expect run_ahead_of_timers(retrying, 799ms, :failed) == [outcome(:late, 2), outcome(:unasked, 0)]
+  expect run_ahead_of_timers(retrying, 800ms, :failed) == [outcome(:late, 1), outcome(:unasked, 0)]
+}
+
+test "R2: a timeout holds even if its timer hasn't fired" {
+  limited = policy(10m, timeout: 500ms, slots: 1)
+  expect run_ahead_of_timers(limited, 499ms, :quote(empty))
+    == [outcome(:quoted(empty), 1), outcome(:quoted(empty), 1)]
+  expect run_ahead_of_timers(limited, each(500ms, 501ms, 1m), :quote(empty))
+    == [outcome(:failed, 1), outcome(:failed, 1)]
+}
+
+// The player never gives these answers before it's canceled, but a real supplier may.
+test "R3: a call that breaks is a failure" with Suppliers = Stubborn {} {
+  Suppliers.ask.answer_next(each(:malformed, :timed_out, :canceled))
+  expect gather(policy(1m, tries: 3), wanted, numbered_suppliers(1)) == [outcome(:quoted(empty), 2)]
+}
+
+test "R4: once gathering is canceled, nobody is called" with Suppliers = Stubborn {} {
+  expect tasks.limit_waits(0ms, () => gather(policy(1m), wanted, numbered_suppliers(1)))
+    == [outcome(:unasked, 0)]
+}
+
 // Works out R1 to R5 by arithmetic, and returns the outcomes and when gathering ends.
 fn timetable(policy: Policy, replies: [List<Reply>]) -> (List<Outcome>, Duration) {
   var free_at = List.filled(policy.slots, 0ms), outcomes = List<Outcome>()
