@@ -102,6 +102,15 @@ test "R2: a quote counts only strictly before the deadline and the timeout" {
     == [outcome(:quoted(hood_at(9)), 1), outcome(:failed, 1)]
 }
 
+test "R2: nothing cuts the longest deadline or timeout short" {
+  ran = run_exactly(policy(10m, timeout: each(none, some(10m))), [
+    [:quote(599_999ms, hood_at(9))],
+    [:quote(10m, hood_at(1))],
+  ])
+  expect ran.outcomes == [outcome(:quoted(hood_at(9)), 1), outcome(:late, 1)]
+  expect ran.took == 10m
+}
+
 test "R3: each try has its own timeout, and there's no pause after the last" {
   ran = run_exactly(policy(1m, timeout: 400ms, tries: 3), [
     [:quote(500ms, empty), :failure(50ms), :silent, :quote(0ms, empty)],
@@ -109,6 +118,13 @@ test "R3: each try has its own timeout, and there's no pause after the last" {
   expect ran.outcomes == [outcome(:failed, 3)]
   expect ran.starts == [("s0", 0ms), ("s0", 600ms), ("s0", 850ms)]
   expect ran.took == 1250ms
+}
+
+test "R3: a supplier that keeps failing is called exactly `tries` times" {
+  tries: Tries = each(1..=10)
+  ran = run_exactly(policy(1m, tries: tries), [List<Reply>.filled(11, :failure(0ms))])
+  expect ran.outcomes == [outcome(:failed, tries)]
+  expect ran.starts.size == tries and ran.took == 200ms * (tries - 1)
 }
 
 test "R4: the deadline cancels calls and pauses, and nothing more starts" {
@@ -246,29 +262,32 @@ fn timetable(policy: Policy, replies: [List<Reply>]) -> (List<Outcome>, Duration
   (outcomes, min(free_at.max() else panic("there's a slot"), policy.deadline))
 }
 
-// Times are multiples of 100 ms, so that many events fall together. Each quote has its own price.
-fn random_scenario(seed: Int) -> (Policy, List<List<Reply>>) {
+// Times are multiples of `step`, so that many events fall together. Each quote has its own price.
+fn random_scenario(seed: Int, step: Duration, most_tries: Tries) -> (Policy, List<List<Reply>>) {
   var rng = random.new(seed)
   chosen = Policy {
-    deadline: 100ms * (1 + rng.below(30)),
-    timeout: if rng.below(3) == 0 { none } else { 100ms * (1 + rng.below(6)) },
+    deadline: step * (1 + rng.below(30)),
+    timeout: if rng.below(3) == 0 { none } else { step * (1 + rng.below(6)) },
     slots: 1 + rng.below(if rng.below(2) == 0 { 3 } else { 12 }),
-    tries: 1 + rng.below(4),
+    tries: 1 + rng.below(most_tries),
   }
 
-  replies = List.filled_by(rng.below(13), supplier => List<Reply>.filled_by(rng.below(5), turn => {
-    match rng.below(5) {
-      0 => :silent
-      1 | 2 => :failure(100ms * rng.below(7))
-      else => :quote(100ms * rng.below(7), hood_at(supplier * 10 + turn))
-    }
-  }))
+  replies = List.filled_by(
+    rng.below(13),
+    supplier => List<Reply>.filled_by(rng.below(most_tries + 1), turn => {
+      match rng.below(5) {
+        0 => :silent
+        1 | 2 => :failure(step * rng.below(7))
+        else => :quote(step * rng.below(7), hood_at(supplier * 10 + turn))
+      }
+    }),
+  )
 
   (chosen, replies)
 }
 
 test "P3 and P4: gathering follows the timetable, and never exceeds its slots" (seed: Int) {
-  (chosen, replies) = random_scenario(seed)
+  (chosen, replies) = random_scenario(seed, step: each(100ms, 20s), most_tries: each(4, 10))
   ran = run_exactly(chosen, replies)
   expect (ran.outcomes, ran.took) == timetable(chosen, replies)
   expect ran.most_at_once <= chosen.slots
