@@ -1,4 +1,5 @@
 import random
+import ./models { basket, choose_by_listing }
 
 // Parts are called p0, p1 and so on. Each supplier is its fee and its price for each part.
 fn choose_among(quantities: [order.Quantity], offers: [(Cents, List<Cents?>)]) -> Choice {
@@ -14,14 +15,6 @@ fn choose_among(quantities: [order.Quantity], offers: [(Cents, List<Cents?>)]) -
   })
 
   choose(parts, suppliers, quotes)
-}
-
-fn basket(purchases: [(Size, Cost)], deliveries: [Size], total: Int) -> Choice {
-  :basket(Basket {
-    purchases: purchases.map(((supplier, cost)) => Purchase { supplier, cost }),
-    deliveries,
-    total,
-  })
 }
 
 test "a second delivery fee can outweigh a cheaper part" {
@@ -51,33 +44,6 @@ test "only the parts that nobody priced are missing" {
   expect choose_among([1, 2, 3], [(0, [none, 4, none])])
     == :missing([Part { id: "p0", quantity: 1 }, Part { id: "p2", quantity: 3 }])
   expect choose_among([1], []) == :missing([Part { id: "p0", quantity: 1 }])
-}
-
-// The spec's own method: list every basket, and take the least by total and then by suppliers.
-fn choose_by_listing(quantities: [order.Quantity], offers: [(Cents, List<Cents?>)]) -> Choice {
-  var baskets: List<List<(Size, Cost)>> = [[]], missing = List<Part>()
-  for at, quantity in quantities {
-    var longer = List<List<(Size, Cost)>>()
-    for supplier, (_, prices) in offers {
-      price = prices[at] else continue
-      for start in baskets { longer.push(start + [(supplier, quantity * price)]) }
-    }
-
-    if offers.all(((_, prices)) => prices[at] is none) {
-      missing.push(Part { id: "p{at}", quantity })
-    }
-
-    baskets = longer
-  }
-
-  ranked = baskets.map(lines => {
-    sellers = lines.map(line => line.0)
-    used = Set.of(sellers).keys().sorted()
-    (lines.sum(line => line.1) + used.sum(at => offers[at].0), sellers, lines, used)
-  })
-
-  (total, _, lines, used) = ranked.min() else return :missing(missing)
-  basket(lines, used, total)
 }
 
 // Amounts are tiny, so that ties are common.

@@ -1,5 +1,6 @@
 import random
 import sim
+import ./models { timetable }
 import ./playback { Player, Replies, Reply, Script }
 
 const empty = Quote {}
@@ -222,44 +223,6 @@ test "R3: a call that breaks is a failure" with Suppliers = Stubborn {} {
 test "R4: once gathering is canceled, nobody is called" with Suppliers = Stubborn {} {
   expect tasks.limit_waits(0ms, () => gather(policy(1m), wanted, numbered_suppliers(1)))
     == [outcome(:unasked, 0)]
-}
-
-// Works out R1 to R5 by arithmetic, and returns the outcomes and when gathering ends.
-fn timetable(policy: Policy, replies: [List<Reply>]) -> (List<Outcome>, Duration) {
-  var free_at = List.filled(policy.slots, 0ms), outcomes = List<Outcome>()
-  for list in replies {
-    free_at.sort()
-    var now = free_at[0], status = Status.unasked, calls = 0
-    while now < policy.deadline {
-      (delay, quote): (Duration, Quote?) = match list.get(calls) else :silent {
-        :quote(after, given) => (after, given)
-        :failure(after) => (after, none)
-        :silent => (24h, none)
-      }
-
-      timeout = policy.timeout else 24h
-      calls += 1
-      status = :late
-      now += min(delay, timeout)
-      if now >= policy.deadline { break }
-      if delay < timeout and quote is some(given) {
-        status = :quoted(given)
-        break
-      }
-
-      if calls == policy.tries {
-        status = :failed
-        break
-      }
-
-      now += 200ms
-    }
-
-    free_at[0] = now
-    outcomes.push(outcome(status, calls))
-  }
-
-  (outcomes, min(free_at.max() else panic("there's a slot"), policy.deadline))
 }
 
 // Times are multiples of `step`, so that many events fall together. Each quote has its own price.
