@@ -1,6 +1,11 @@
 // These tests run the real main on a simulated machine.
+import random
 import sim
 import server/scenarios { CommandResult, run_command }
+import ./gathering { Policy }
+import ./models { choose_by_listing, timetable }
+import ./order { Cents, Quantity, Quote }
+import ./playback { Reply }
 
 // Runs the command beside a file called s.txt. Only waits take time here, so `took` is exact.
 fn expect_run(arguments: Str, scenario: [u8], took: Duration, expected: CommandResult) {
@@ -207,4 +212,101 @@ test "an absent file can't be read" with scenarios {
 
 test "there has to be exactly one argument" with scenarios {
   expect_refusal(each("", "s.txt s.txt"), "deadline 1\npart hood 1\n", 2, "usage: quotes SCENARIO")
+}
+
+// A scenario whose parts are called p0, p1 and so on, and whose suppliers are s0, s1 and so on.
+data Sketch {
+  policy: Policy,
+  quantities: List<Quantity>,
+  fees: List<Cents>,
+  replies: List<List<Reply>>,
+}
+
+// Quotes are patchy, so that baskets are split and parts go missing.
+fn random_sketch(seed: Int) -> Sketch {
+  var rng = random.new(seed)
+  policy = Policy {
+    deadline: 100ms * (1 + rng.below(30)),
+    timeout: if rng.below(3) == 0 { none } else { 100ms * (1 + rng.below(6)) },
+    slots: 1 + rng.below(if rng.below(2) == 0 { 3 } else { 12 }),
+    tries: 1 + rng.below(5),
+  }
+
+  quantities = List<Quantity>.filled_by(1 + rng.below(5), _ => 1 + rng.below(3))
+  fees = List<Cents>.filled_by(rng.below(13), _ => rng.below(5))
+  replies = fees.map(_ => List<Reply>.filled_by(rng.below(6), _ => match rng.below(6) {
+    0 => :silent
+    1 | 2 => :failure(100ms * rng.below(5))
+    else => {
+      var quote = Quote {}
+      for part in 0..quantities.size {
+        if rng.below(2) == 0 { quote.prices["p{part}"] = rng.below(12) }
+      }
+
+      :quote(100ms * rng.below(5), quote)
+    }
+  }))
+
+  Sketch { policy, quantities, fees, replies }
+}
+
+fn Sketch.file(self) -> Text {
+  var text = "deadline {@policy.deadline.ms()}\nslots {@policy.slots}\ntries {@policy.tries}\n"
+  if @policy.timeout is some(timeout) { text.add("timeout {timeout.ms()}\n") }
+  for at, quantity in @quantities { text.add("part p{at} {quantity}\n") }
+  for at, fee in @fees {
+    text.add("supplier s{at} {fee}\n")
+    for reply in @replies[at] { text.add("reply s{at} {reply_words(reply)}\n") }
+  }
+
+  text
+}
+
+fn reply_words(reply: Reply) -> Text {
+  match reply {
+    :silent => "silent"
+    :failure(delay) => "{delay.ms()} fail"
+    :quote(delay, quote) => {
+      "{delay.ms()} quote{quote.prices.map((id, price) => " {id}={price}").join("")}"
+    }
+  }
+}
+
+// What the command should print and how long it should take, by the models alone.
+fn Sketch.expected(self) -> (CommandResult, Duration) {
+  (outcomes, took) = timetable(@policy, @replies)
+  var stdout = "", offers = List<(Cents, List<Cents?>)>()
+  for at, outcome in outcomes {
+    (word, counted): (Str, Quote) = match outcome.status {
+      :quoted(quote) => ("quoted", quote)
+      :failed => ("failed", Quote {})
+      :late => ("late", Quote {})
+      :unasked => ("unasked", Quote {})
+    }
+
+    stdout.add("supplier s{at} {word} {outcome.calls}\n")
+    prices = List<Cents?>.filled_by(@quantities.size, part => counted.prices.get("p{part}"))
+    offers.push((@fees[at], prices))
+  }
+
+  match choose_by_listing(@quantities, offers) {
+    :basket(basket) => {
+      for at, bought in basket.purchases {
+        stdout.add("buy p{at} {@quantities[at]} s{bought.supplier} {bought.cost}\n")
+      }
+
+      for at in basket.deliveries { stdout.add("delivery s{at} {@fees[at]}\n") }
+      (CommandResult { stdout: "{stdout}total {basket.total}\n" }, took)
+    }
+    :missing(parts) => {
+      for part in parts { stdout.add("missing {part.id}\n") }
+      (CommandResult { exit_code: 3, stdout }, took)
+    }
+  }
+}
+
+test "the output, exit code and running time are what the models give" (seed: Int) with scenarios {
+  sketch = random_sketch(seed)
+  (expected, took) = sketch.expected()
+  expect_run("s.txt", sketch.file(), took, expected)
 }
