@@ -110,6 +110,16 @@ test problem_with {
   "part acme 1\nsupplier silent 0\nreply silent silent" => none
 }
 
+test "an ID or a name may have any letter, digit or hyphen, and no other byte" {
+  allowed = "abcdefghijklmnopqrstuvwxyzABCDEFGHIJKLMNOPQRSTUVWXYZ0123456789-"
+  keyword = each("part", "supplier")
+  for code in 0..256 {
+    byte = u8(code)
+    expect (problem_in(concat([start, "{keyword} x", [byte], "x 1"])) is none)
+      == allowed.bytes.has(byte)
+  }
+}
+
 test "there may be 200 parts and 12 suppliers, and no more" {
   parts = List.filled_by(199, at => "part p{at} 1\n").join("")
   suppliers = List.filled_by(11, at => "supplier s{at} 1\n").join("")
@@ -122,6 +132,8 @@ test "replies that no call can reach are dropped, but still checked" {
   replies = "reply acme 0 fail\n".repeat(50)
   expect parse("{start}{replies}").script.reply_count("acme") == 10
   expect problem_with("{replies}reply acme 0 quote lamp=1") == :unknown_part
+  expect problem_with("{replies}reply acme 600001 fail") == :bad_number
+  expect problem_with("{replies}reply acme quiet") == :unknown_line
 }
 
 test "a damaged file is read or refused, and nothing panics" (position: u16, new_byte: u8?) {
