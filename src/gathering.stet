@@ -22,6 +22,29 @@ pub fn Outcome.counted_quote(self) -> Quote {
 
 // Returns each supplier's outcome, in order.
 pub fn gather(policy: Policy, parts: [Part], suppliers: [Supplier]) -> List<Outcome> {
+  // Each supplier is pursued once, and that's the only way to call one.
+  claim never uses Suppliers except [pursue]
+  claim pursue.calls.size == result.size == suppliers.size
+  claim every at, outcome in result {
+    any pursue(followed, _, name, _) returned ended {
+      followed == policy and name == suppliers[at].name and identical(ended, outcome)
+    }
+  }
+
+  // Only these suppliers are called, and always with the whole order.
+  claim before Suppliers.ask(name, ordered) {
+    ordered == parts and suppliers.any(supplier => supplier.name == name)
+  }
+
+  // Nobody is held to prices that it didn't give, such as another supplier's.
+  claim every at, outcome in result {
+    if outcome.status is :quoted(quote) {
+      any Suppliers.ask(name, _) returned :quote(given) {
+        name == suppliers[at].name and identical(given, quote)
+      }
+    }
+  }
+
   deadline = Clock.monotonic() + policy.deadline
 
   // Each task is a slot that's held, and `map` starts them in the list's order.
@@ -34,6 +57,18 @@ pub fn gather(policy: Policy, parts: [Part], suppliers: [Supplier]) -> List<Outc
 
 // Calls one supplier until it has quoted, it's out of tries or the deadline has come.
 fn pursue(policy: Policy, deadline: MonotonicTime, name: Str, parts: [Part]) -> Outcome {
+  // Every call goes to this supplier with the whole order, and there are at most `tries` of them.
+  claim before Suppliers.ask(asked, ordered) { asked == name and ordered == parts }
+  claim Suppliers.ask.calls.size <= policy.tries
+
+  // The outcome says what happened.
+  claim result.calls == Suppliers.ask.calls.size
+  claim (result.status is :unasked) == (result.calls == 0)
+  claim if result.status is :failed { result.calls == policy.tries }
+  claim if result.status is :quoted(quote) {
+    last Suppliers.ask returned :quote(given) and identical(given, quote)
+  }
+
   var calls = 0
   while not is_over(deadline) {
     calls += 1
