@@ -31,6 +31,11 @@ pub fn gather(policy: Policy, parts: [Part], suppliers: [Supplier]) -> List<Outc
     }
   }
 
+  // The deadline is the policy's, measured from a reading of the clock.
+  claim before pursue(_, until, _, _) {
+    any Clock.monotonic() returned start { until == start + policy.deadline }
+  }
+
   // Only these suppliers are called, and always with the whole order.
   claim before Suppliers.ask(name, ordered) {
     ordered == parts and suppliers.any(supplier => supplier.name == name)
@@ -66,7 +71,28 @@ fn pursue(policy: Policy, deadline: MonotonicTime, name: Str, parts: [Part]) -> 
   claim (result.status is :unasked) == (result.calls == 0)
   claim if result.status is :failed { result.calls == policy.tries }
   claim if result.status is :quoted(quote) {
-    last Suppliers.ask returned :quote(given) and identical(given, quote)
+    last Suppliers.ask(name) returned :quote(given) and identical(given, quote)
+  }
+
+  // R4: before each call, the clock has shown time left since the last answer or pause.
+  claim before Suppliers.ask(_, _) {
+    has_seen_time_left(deadline)
+      and (after Suppliers.ask(_, _) returned _ { has_seen_time_left(deadline) })
+      and (after pause() returned _ { has_seen_time_left(deadline) })
+  }
+
+  // R2: a quote counts only if it beat its timeout, and the clock showed time left after it came.
+  claim before call(timeout, _, _) { timeout == (policy.timeout else forever) }
+  claim if result.status is :quoted(_) {
+    last call returned some(_)
+      and after Suppliers.ask(_, _) returned _ { has_seen_time_left(deadline) }
+  }
+
+  // A quote that beats its timeout ends the calls, and is only lost if time has run out.
+  claim before call(_, _, _) { call never returned some(_) }
+  claim if result.status is :failed { call never returned some(_) }
+  claim if result.status is :late | :unasked {
+    is_over(deadline) returned true or pause returned false
   }
 
   var calls = 0
@@ -76,10 +102,17 @@ fn pursue(policy: Policy, deadline: MonotonicTime, name: Str, parts: [Part]) -> 
     if is_over(deadline) { break }
     if answer is some(quote) { return Outcome { status: :quoted(quote), calls } }
     if calls == policy.tries { return Outcome { status: :failed, calls } }
-    if tasks.sleep(retry_pause) is not :woke { break }
+    if not pause() { break }
   }
 
   Outcome { status: if calls == 0 { :unasked } else { :late }, calls }
+}
+
+// Returns false if the pause was cut short.
+fn pause() -> Bool { tasks.sleep(retry_pause) is :woke }
+
+spec fn has_seen_time_left(deadline: MonotonicTime) -> Bool {
+  any Clock.monotonic() returned now { now < deadline }
 }
 
 // A timer may fire a little late, so the clock has a say too.
@@ -87,6 +120,18 @@ fn is_over(deadline: MonotonicTime) -> Bool { tasks.is_canceled() or Clock.monot
 
 // Returns the quote if there was one strictly before the timeout.
 fn call(timeout: Duration, name: Str, parts: [Part]) -> Quote? {
+  // The clock is read on both sides of the call, and the difference decides.
+  claim before Suppliers.ask(_, _) { Clock.monotonic.calls.size == 1 }
+  claim (result is not none)
+    == (Suppliers.ask returned :quote(_)
+      and Clock.monotonic.calls is [first, second]
+      and first.result is some(sent)
+      and second.result is some(received)
+      and received - sent < timeout)
+  claim if result is not none {
+    after Suppliers.ask(_, _) returned _ { Clock.monotonic called }
+  }
+
   start = Clock.monotonic()
   match tasks.limit_waits(timeout, () => Suppliers.ask(name, parts)) {
     // A supplier can still answer after it was canceled.
