@@ -3,7 +3,8 @@
 // Asks suppliers for quotes, and prints the cheapest complete basket among those that came in time.
 import io
 import ./chooser
-import ./gathering
+import ./gathering { Outcome }
+import ./order { Quote }
 import ./playback { Player, Replies }
 import ./report
 import ./scenario
@@ -14,6 +15,27 @@ claim never uses tasks except [gathering.gather]
 claim never uses Timer except [gathering.gather]
 
 fn main() -> u8 {
+  // Nobody is called until the whole file has been accepted, and then just as it says.
+  claim never uses Suppliers except [gathering.gather]
+  claim gathering.gather.calls.size <= 1
+  claim before scenario.parse(parsed) {
+    any io.read(_, _) returned bytes { parsed == bytes }
+  }
+
+  claim before gathering.gather(policy, parts, suppliers) {
+    last scenario.parse returned read
+      and policy == read.policy
+      and parts == read.parts
+      and suppliers == read.suppliers
+  }
+
+  // The chooser gets that order, all of each quoted supplier's prices, and nobody else's.
+  claim before chooser.choose(parts, suppliers, quotes) {
+    any gathering.gather(_, ordered, asked) returned gathered {
+      parts == ordered and suppliers == asked and are_counted(gathered, quotes)
+    }
+  }
+
   [file] = Env.args() else return io.report(2, "usage: quotes SCENARIO")
   contents = io.read("{file}") catch e { return io.report(1, "cannot read: {e}") }
   given = scenario.parse(contents) catch e { return io.report(2, "malformed: {e}") }
@@ -29,4 +51,14 @@ fn main() -> u8 {
   // Flushing here keeps lost output from passing for a complete answer, whichever code is due.
   if Stdout.flush() is :failed(_) { return io.report(101, "the output is incomplete") }
   if choice is :basket(_) { 0 } else { 3 }
+}
+
+spec fn are_counted(outcomes: [Outcome], quotes: [Quote]) -> Bool {
+  quotes.size == outcomes.size and every at, outcome in outcomes {
+    if outcome.status is :quoted(quote) {
+      identical(quotes[at], quote)
+    } else {
+      quotes[at].prices.is_empty()
+    }
+  }
 }
