@@ -39,6 +39,20 @@ pub Malformed is Shown {
 }
 
 pub fn parse(contents: [u8]) -> Scenario {
+  // What's accepted is within the limits that the chooser needs.
+  claim if succeeds {
+    1 <= result.parts.size <= 200 and result.suppliers.size <= 12
+  }
+
+  // Calls go by name and prices by ID, so a repeat would double a supplier's calls or a purchase.
+  claim if succeeds {
+    have_own_ids(result.parts) and have_own_names(result.suppliers)
+  }
+
+  // Any file is either read or refused.
+  claim terminates
+  claim never panics
+
   var draft = Draft {}, rest = contents, line_number = 0
   while not rest.is_empty() {
     (line, after) = cut_line(rest)
@@ -48,6 +62,18 @@ pub fn parse(contents: [u8]) -> Scenario {
   }
 
   draft.finish() catch problem { fail Malformed { problem } }
+}
+
+spec fn have_own_ids(parts: [Part]) -> Bool {
+  every at, part in parts {
+    every earlier in 0..at { parts[earlier].id != part.id }
+  }
+}
+
+spec fn have_own_names(suppliers: [Supplier]) -> Bool {
+  every at, supplier in suppliers {
+    every earlier in 0..at { suppliers[earlier].name != supplier.name }
+  }
 }
 
 // Returns the first line and the rest. A CR is only part of a line's end if an LF follows it.
@@ -66,6 +92,9 @@ type Draft {
   suppliers: Map<Text, Supplier> = Map(),
   script: Script = Script(),
 }
+  claim @parts.size <= max_parts, every id, part in @parts { part.id == id }
+  claim @suppliers.size <= max_suppliers,
+    every name, supplier in @suppliers { supplier.name == name }
 
 fn Draft.add_line(edit self, line: [u8]) fails Problem {
   text = line.utf8() else fail :unknown_line
