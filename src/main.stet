@@ -36,6 +36,24 @@ fn main() -> u8 {
     }
   }
 
+  // What's printed is the report on those outcomes and that choice, and the exit code agrees.
+  claim before report.render(parts, suppliers, reported, shown) {
+    (any gathering.gather(_, _, _) returned gathered { identical(reported, gathered) })
+      and any chooser.choose(ordered, asked, _) returned chosen {
+        parts == ordered and suppliers == asked and shown == chosen
+      }
+  }
+
+  claim if result is 0 | 3 {
+    any report.render(_, _, _, shown) returned text {
+      io.printed() == text.bytes and (result == 0) == (shown is :basket(_))
+    }
+  }
+
+  // A file that's accepted gets an answer, and a refusal calls nobody and prints nothing.
+  claim (result is 0 | 3 | 101) == (scenario.parse returned _)
+  claim if result is not 0 | 3 | 101 { gathering.gather never called and io.printed() == [] }
+
   [file] = Env.args() else return io.report(2, "usage: quotes SCENARIO")
   contents = io.read("{file}") catch e { return io.report(1, "cannot read: {e}") }
   given = scenario.parse(contents) catch e { return io.report(2, "malformed: {e}") }
