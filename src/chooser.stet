@@ -122,6 +122,8 @@ fn add_offers(
   supplier: Size,
   cheapest: [Purchase?],
 ) -> List<Purchase?> {
+  proved require cheapest.size == parts.size
+
   List.filled_by(parts.size, at => better_offer(cheapest[at], offer(parts[at], quote, supplier)))
 }
 

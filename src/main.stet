@@ -1,6 +1,8 @@
 // quotes SCENARIO
 //
 // Asks suppliers for quotes, and prints the cheapest complete basket among those that came in time.
+must only panic explicitly
+
 import io
 import ./chooser
 import ./gathering { Outcome }

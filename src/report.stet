@@ -4,6 +4,9 @@ import ./gathering { Outcome, Status }
 import ./order { Part, Supplier }
 
 pub fn render(parts: [Part], suppliers: [Supplier], outcomes: [Outcome], choice: Choice) -> Text {
+  proved require outcomes.size == suppliers.size
+  proved require if choice is :basket(basket) { is_for(parts, suppliers, basket) }
+
   var text = ""
   for at, outcome in outcomes {
     text.add("supplier {suppliers[at].name} {status_word(outcome.status)} {outcome.calls}\n")
@@ -17,6 +20,13 @@ pub fn render(parts: [Part], suppliers: [Supplier], outcomes: [Outcome], choice:
   text
 }
 
+// The basket has a purchase for each of these parts, and names only these suppliers.
+spec fn is_for(parts: [Part], suppliers: [Supplier], basket: Basket) -> Bool {
+  basket.purchases.size == parts.size
+    and (every purchase in basket.purchases { purchase.supplier < suppliers.size })
+    and every at in basket.deliveries { at < suppliers.size }
+}
+
 table status_word(status: Status) -> Str {
   :quoted(_) => "quoted"
   :failed    => "failed"
@@ -25,6 +35,8 @@ table status_word(status: Status) -> Str {
 }
 
 fn basket_lines(parts: [Part], suppliers: [Supplier], basket: Basket) -> Text {
+  proved require is_for(parts, suppliers, basket)
+
   var text = ""
   for at, part in parts {
     purchase = basket.purchases[at]
