@@ -95,6 +95,13 @@ test "R1: free slots are taken in order, and a slot is held through a pause" {
   expect ran.took == 2500ms
 }
 
+test "R1 and P3: every slot is taken at once, and no more, however many there are" {
+  slots: Slots = each(1..=12)
+  ran = run_exactly(policy(1s, slots: slots), List<List<Reply>>.filled(12, [:silent]))
+  expect ran.most_at_once == slots
+  expect ran.starts == List.filled_by(slots, at => ("s{at}", 0ms))
+}
+
 test "R2: a quote counts only strictly before the deadline and the timeout" {
   replies: List<List<Reply>> = [[:quote(599ms, hood_at(9))], [:quote(600ms, hood_at(1))]]
   expect run_exactly(policy(600ms), replies).outcomes
