@@ -113,6 +113,9 @@ fn Draft.add_line(edit self, line: [u8]) fails Problem {
 }
 
 fn Draft.add_part(edit self, id: Str, quantity: Str) fails Problem {
+  // A repeat is refused, and never replaces the first.
+  claim if (old @parts).has(id) { fails }
+
   if not is_name(id) { fail :bad_name }
   if @parts.has(id) { fail :repeated_part }
   if @parts.size == max_parts { fail :too_many_parts }
@@ -120,6 +123,8 @@ fn Draft.add_part(edit self, id: Str, quantity: Str) fails Problem {
 }
 
 fn Draft.add_supplier(edit self, name: Str, fee: Str) fails Problem {
+  claim if (old @suppliers).has(name) { fails }
+
   if not is_name(name) { fail :bad_name }
   if @suppliers.has(name) { fail :repeated_supplier }
   if @suppliers.size == max_suppliers { fail :too_many_suppliers }
