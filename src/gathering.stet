@@ -82,6 +82,7 @@ fn pursue(policy: Policy, deadline: MonotonicTime, name: Str, parts: [Part]) -> 
   }
 
   // R2: a quote counts only if it beat its timeout, and the clock showed time left after it came.
+  claim never uses Suppliers except [call]
   claim before call(timeout, _, _) { timeout == (policy.timeout else forever) }
   claim if result.status is :quoted(_) {
     last call returned some(_)

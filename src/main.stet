@@ -54,7 +54,15 @@ fn main() -> u8 {
 
   // A file that's accepted gets an answer, and a refusal calls nobody and prints nothing.
   claim (result is 0 | 3 | 101) == (scenario.parse returned _)
-  claim if result is not 0 | 3 | 101 { gathering.gather never called and io.printed() == [] }
+  claim if result is not 0 | 3 | 101 {
+    result is 1 | 2 and gathering.gather never called and io.printed() == []
+  }
+
+  // Nothing is refused without a reason.
+  claim if result is 1 { io.read failed _ }
+  claim if result is 2 {
+    scenario.parse failed _ or any Env.args() returned arguments { arguments.size != 1 }
+  }
 
   [file] = Env.args() else return io.report(2, "usage: quotes SCENARIO")
   contents = io.read("{file}") catch e { return io.report(1, "cannot read: {e}") }
