@@ -16,6 +16,7 @@
    called after the deadline.
 6. I never wait past the deadline, nor after every supplier is quoted or failed.
 7. A file that I got wrong is refused before anyone is called.
+8. Every call carries my whole order, and only a `quoted` supplier's own prices are used.
 
 ## Other rules
 - Numbers in the file may have leading zeros.

@@ -33,7 +33,8 @@ It exits with 0 for a basket, 3 if parts are missing, 2 for wrong arguments or a
 1 if the file can't be read, and 101 if the output can't be written.
 
 To use real suppliers, provide the `Suppliers` port (src/suppliers.stet) in main, in place of the
-player in src/playback.stet.
+player in src/playback.stet. A call has to return once it's canceled: one that doesn't holds up
+the exit, though its quote won't count. A call that breaks counts as a failure.
 
 ## What's proved
 For any parts, suppliers and counted quotes within the limits, the chooser (src/chooser.stet, with
@@ -46,10 +47,40 @@ the rules in src/baskets.stet) does the following.
   can (P2).
 - It ends, and doesn't panic, given stack for a recursion that's 13 calls deep.
 
+Gathering (src/gathering.stet) does the following, whatever the suppliers and the clock answer.
+- Only the declared suppliers are called, and every call carries the whole order.
+- Nobody is called more than `tries` times, and the count of calls is exact. A `failed` supplier has
+  used all its tries without a quote in time, and `unasked` means just that it was never called.
+- A `quoted` supplier's prices are the ones that it gave in its last call. By the clock, that call
+  took less than the timeout, and the deadline was still ahead after it.
+- A call starts only if the clock has shown time left since that supplier's last answer or pause.
+
+These are about readings of the clock. That the deadline runs from the start of gathering, and that
+nobody is given up as `late` or `unasked` too soon, are only tested.
+
+The parser (src/scenario.stet) ends on any file, without a panic. What it accepts has 1 to 200 parts
+and at most 12 suppliers, and no two parts share an ID, nor two suppliers a name.
+
+Main (src/main.stet) joins those up as follows.
+- It gathers at most once, after the parser has accepted the file, with the settings, parts and
+  suppliers that the parser gave.
+- The chooser gets all the prices of each `quoted` supplier, and none of any other.
+- With exit code 0 or 3, the output is just the report on those outcomes and that choice, and the
+  code is 0 exactly when there's a basket. The report's text is only tested.
+- It exits with 1 only if the file couldn't be read, and with 2 only for a wrong argument count or a
+  file that the parser refused. Then nobody has been called, and standard output is empty.
+
+No index in src/ is out of range, and no amount overflows. The compiler also checks that only
+gathering calls suppliers, sleeps or starts tasks, so no timer or supplier delays the exit after it.
+
 ## What's only tested
-- Gathering, and so which quotes reach the chooser: slots (P3), timeouts, retries, the deadline and
-  prompt exit (P4). It's compared with a timetable worked out by arithmetic, on a simulated clock,
-  and test/timing.py runs it on a real one.
-- Reading the file, refusing a bad one, and printing the answer.
+- When things happen in gathering: slots (P3) and their order, the pause, cancelling at a timeout or
+  the deadline, and ending promptly (P4). It's compared with a timetable worked out by arithmetic,
+  on a simulated clock, and is also run on a clock that's ahead of its timers.
+- That the parser reads each line rightly, and refuses just the malformed files.
+- That the player follows its script, and the text of the report and the messages.
+- The whole program: on generated scenarios, its output, exit code and simulated running time match
+  that timetable and a listing of every basket (src/models.tests). On a real clock, test/timing.py
+  expects it to exit within 200 ms of the deadline or the last timeout, in the best of five runs.
 
 The limits in package.stet are enforced as it runs: it can read only the file that it's given.
