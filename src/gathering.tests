@@ -221,6 +221,34 @@ test "R2: a timeout holds even if its timer hasn't fired" {
     == [outcome(:failed, 1), outcome(:failed, 1)]
 }
 
+// Linux ends a wait late by up to a thousandth of its length, or a two-hundredth under `nice`.
+// Every timer looks that late by a clock that gains on the timers.
+type GainingClock { start: MonotonicTime }
+
+GainingClock is Clock {
+  forward now, monotonic_micros
+  fn monotonic(self) -> MonotonicTime {
+    time = Clock.monotonic()
+    time + (time - @start) / 200
+  }
+}
+
+fn run_with_late_timers(policy: Policy, replies: [List<Reply>]) -> Run {
+  with Clock = GainingClock { start: Clock.monotonic() } { run_exactly(policy, replies) }
+}
+
+test "R8: a quote that's due 200 ms before the deadline counts, even after eleven long replies" {
+  replies = List<List<Reply>>.filled(12, [:quote(25s, hood_at(9))])
+  expect run_with_late_timers(policy(300_200ms, slots: 1), replies).outcomes
+    == List.filled(12, outcome(:quoted(hood_at(9)), 1))
+}
+
+test "R8: a quote that's due 200 ms before the deadline counts, even after eleven long timeouts" {
+  replies = List<List<Reply>>.filled(11, [:silent]) + [[:quote(0ms, hood_at(9))]]
+  expect run_with_late_timers(policy(275_200ms, timeout: 25s, slots: 1), replies).outcomes
+    == List.filled(11, outcome(:failed, 1)) + [outcome(:quoted(hood_at(9)), 1)]
+}
+
 // The player never gives these answers before it's canceled, but a real supplier may.
 test "R3: a call that breaks is a failure" with Suppliers = Stubborn {} {
   Suppliers.ask.answer_next(each(:malformed, :timed_out, :canceled))
