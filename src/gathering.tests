@@ -293,6 +293,17 @@ test "P3 and P4: gathering follows the timetable, and never exceeds its slots" (
   expect ran.starts.all(((_, time)) => time < chosen.deadline)
 }
 
+// Every time is a multiple of 200 ms, so R8 leaves only ties open, and lateness can't undo a tie.
+test "R8: late timers change no outcome, and never add up to 200 ms" (seed: Int) {
+  (drawn, replies) = random_scenario(seed, step: each(200ms, 4s, 20s), most_tries: each(1, 10))
+  (_, needed) = timetable(drawn, replies)
+  chosen = Policy { ..drawn, deadline: each(drawn.deadline, min(needed + 200ms, 10m)) }
+  (outcomes, due) = timetable(chosen, replies)
+  ran = run_with_late_timers(chosen, replies)
+  expect ran.outcomes == outcomes
+  expect due <= ran.took < due + 200ms
+}
+
 test "P3 and P4: whatever the order of tasks, slots hold and late quotes don't count" {
   ran = simulate(only: [], () => run(policy(2s, timeout: 500ms, slots: 2, tries: 2), [
     [:quote(500ms, hood_at(1)), :quote(100ms, hood_at(9))],
