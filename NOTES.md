@@ -17,6 +17,8 @@
 6. I never wait past the deadline, nor after every supplier is quoted or failed.
 7. A file that I got wrong is refused before anyone is called.
 8. Every call carries my whole order, and only a `quoted` supplier's own prices are used.
+9. A quote that's due at least 200 ms before the deadline and its timeout counts, however long its
+   supplier queued for a slot.
 
 ## Other rules
 - Numbers in the file may have leading zeros.

@@ -77,6 +77,9 @@ gathering calls suppliers, sleeps or starts tasks, so no timer or supplier delay
 - When things happen in gathering: slots (P3) and their order, the pause, cancelling at a timeout or
   the deadline, and ending promptly (P4). It's compared with a timetable worked out by arithmetic,
   on a simulated clock, and is also run on a clock that's ahead of its timers.
+- That late timers don't add up to 200 ms (R8), with every simulated timer firing 0.5% late.
+  slow/drift.py tries the longest chain of waits on a real clock, and is run by hand. A machine
+  that stalls can still lose a quote.
 - That the parser reads each line rightly, and refuses just the malformed files.
 - That the player follows its script, and the text of the report and the messages.
 - The whole program: on generated scenarios, its output, exit code and simulated running time match

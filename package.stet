@@ -8,3 +8,6 @@ limits src/main.stet
   // Nothing else sees a supplier's delay or outcome ahead.
   only src/playback may use src/playback.Replies.next_reply
   only src/main, src/scenario may use src/playback.stet
+  // Other timers fire late by a share of their length, which adds up along a slot.
+  only src/waits may use Timer
+  nobody may use tasks.sleep, tasks.limit_waits, tasks.within

@@ -2,6 +2,7 @@
 import tasks
 import ./order { Part, Quote, Supplier }
 import ./suppliers { Suppliers }
+import ./waits
 
 pub const max_tries = 10
 const retry_pause = 200ms
@@ -53,7 +54,7 @@ pub fn gather(policy: Policy, parts: [Part], suppliers: [Supplier]) -> List<Outc
   deadline = Clock.monotonic() + policy.deadline
 
   // Each task is a slot that's held, and `map` starts them in the list's order.
-  tasks.limit_waits(policy.deadline, () => {
+  waits.cancel_after(policy.deadline, () => {
     tasks.map(suppliers, max_tasks: policy.slots, supplier => {
       pursue(policy, deadline, supplier.name, parts)
     })
@@ -75,9 +76,9 @@ fn pursue(policy: Policy, deadline: MonotonicTime, name: Str, parts: [Part]) -> 
   }
 
   // R4: before each call, the clock has shown time left since the last answer or pause.
-  claim before Suppliers.ask(_, _) {
+  claim before call(_, _, _) {
     has_seen_time_left(deadline)
-      and (after Suppliers.ask(_, _) returned _ { has_seen_time_left(deadline) })
+      and (after call(_, _, _) returned _ { has_seen_time_left(deadline) })
       and (after pause() returned _ { has_seen_time_left(deadline) })
   }
 
@@ -85,8 +86,7 @@ fn pursue(policy: Policy, deadline: MonotonicTime, name: Str, parts: [Part]) -> 
   claim never uses Suppliers except [call]
   claim before call(timeout, _, _) { timeout == (policy.timeout else forever) }
   claim if result.status is :quoted(_) {
-    last call returned some(_)
-      and after Suppliers.ask(_, _) returned _ { has_seen_time_left(deadline) }
+    last call returned some(_) and after call(_, _, _) returned _ { has_seen_time_left(deadline) }
   }
 
   // A quote that beats its timeout ends the calls, and is only lost if time has run out.
@@ -110,7 +110,7 @@ fn pursue(policy: Policy, deadline: MonotonicTime, name: Str, parts: [Part]) -> 
 }
 
 // Returns false if the pause was cut short.
-fn pause() -> Bool { tasks.sleep(retry_pause) is :woke }
+fn pause() -> Bool { waits.sleep(retry_pause) }
 
 spec fn has_seen_time_left(deadline: MonotonicTime) -> Bool {
   any Clock.monotonic() returned now { now < deadline }
@@ -121,22 +121,33 @@ fn is_over(deadline: MonotonicTime) -> Bool { tasks.is_canceled() or Clock.monot
 
 // Returns the quote if there was one strictly before the timeout.
 fn call(timeout: Duration, name: Str, parts: [Part]) -> Quote? {
+  // It asks once, with no pause, so what `pursue` saw before and after this holds for the asking.
+  claim Suppliers.ask.calls.size == 1
+  claim never uses pause
+
   // The clock is read on both sides of the call, and the difference decides.
-  claim before Suppliers.ask(_, _) { Clock.monotonic.calls.size == 1 }
+  claim before Suppliers.ask(_, _) { read_stopwatch.calls.size == 1 }
   claim (result is not none)
     == (Suppliers.ask returned :quote(_)
-      and Clock.monotonic.calls is [first, second]
+      and read_stopwatch.calls is [first, second]
       and first.result is some(sent)
       and second.result is some(received)
       and received - sent < timeout)
   claim if result is not none {
-    after Suppliers.ask(_, _) returned _ { Clock.monotonic called }
+    after Suppliers.ask(_, _) returned _ { read_stopwatch called }
   }
 
-  start = Clock.monotonic()
-  match tasks.limit_waits(timeout, () => Suppliers.ask(name, parts)) {
+  start = read_stopwatch()
+  match waits.cancel_after(timeout, () => Suppliers.ask(name, parts)) {
     // A supplier can still answer after it was canceled.
-    :quote(quote) => if Clock.monotonic() - start < timeout { quote } else { none }
+    :quote(quote) => if read_stopwatch() - start < timeout { quote } else { none }
     :failed | :timed_out | :canceled | :malformed => none
   }
+}
+
+// These readings time a call. A timer or a supplier may read the clock too, and those don't count.
+fn read_stopwatch() -> MonotonicTime {
+  claim last Clock.monotonic returned now and now == result
+
+  Clock.monotonic()
 }

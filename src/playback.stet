@@ -1,7 +1,7 @@
 // Plays the suppliers from a scenario's replies.
-import tasks
 import ./order { Part, Quote }
 import ./suppliers { Suppliers }
+import ./waits
 
 pub type Reply = quote(delay: Duration, Quote) | failure(delay: Duration) | silent
 
@@ -34,6 +34,6 @@ pub Player is Suppliers {
       :silent => (forever, :timed_out)
     }
 
-    if tasks.sleep(delay) is :woke { answer } else { :canceled }
+    if waits.sleep(delay) { answer } else { :canceled }
   }
 }

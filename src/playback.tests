@@ -1,4 +1,5 @@
 import sim
+import tasks
 
 // Makes a call that's given up after an hour, and returns its result and how long it took.
 fn timed_call(name: Str) -> (Suppliers.ask, Duration) {
