@@ -5,6 +5,12 @@
   a line of spaces is blank. A tab, a byte-order mark, or a CR with no LF after it is malformed.
 - **Is the word on standard error the whole message?** Taken as its start: `usage`, `cannot read`
   and `malformed` are each followed by a colon and what went wrong.
+- **May a real supplier ignore a cancel?** Taken as no, since the spec calls the call cancellable,
+  and the player never does. One that did would keep its slot past its timeout, so others could go
+  `unasked`, and would hold up the answer past the deadline. The alternative is to run each real
+  call in a process that can be killed.
+- **Do "unlimited" reply lines include a file that's larger than memory?** Taken as no: the file is
+  read whole, so 1 GB of replies takes 1 GB. The alternative is to read it a line at a time.
 
 ## Rules that must always hold
 1. I get a basket whenever every part has a price. Otherwise I'm told just which parts have none.

@@ -30,11 +30,11 @@ prints
     total 11200
 
 It exits with 0 for a basket, 3 if parts are missing, 2 for wrong arguments or a malformed file,
-1 if the file can't be read, and 101 if the output can't be written.
+1 if the file can't be read, and 101 if the output can't be written (141 if it's a closed pipe).
 
 To use real suppliers, provide the `Suppliers` port (src/suppliers.stet) in main, in place of the
-player in src/playback.stet. A call has to return once it's canceled: one that doesn't holds up
-the exit, though its quote won't count. A call that breaks counts as a failure.
+player in src/playback.stet. A call has to return once it's canceled: one that doesn't keeps its
+slot and holds up the exit, though its quote won't count. A call that breaks counts as a failure.
 
 ## What's proved
 For any parts, suppliers and counted quotes within the limits, the chooser (src/chooser.stet, with
@@ -56,7 +56,7 @@ Gathering (src/gathering.stet) does the following, whatever the suppliers and th
 - A call starts only if the clock has shown time left since that supplier's last answer or pause.
 
 These are about readings of the clock. That the deadline runs from the start of gathering, and that
-nobody is given up as `late` or `unasked` too soon, are only tested.
+no call or supplier is given up too soon, are only tested.
 
 The parser (src/scenario.stet) ends on any file, without a panic. What it accepts has 1 to 200 parts
 and at most 12 suppliers, and no two parts share an ID, nor two suppliers a name.
