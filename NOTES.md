@@ -1,20 +1,13 @@
 # Notes
 
 ## Open questions about the spec
-- **What is "space-separated"?** Taken as one or more spaces, which may also begin or end a line, so
-  a line of spaces is blank. A tab, a byte-order mark, or a CR with no LF after it is malformed.
-- **Is the word on standard error the whole message?** Taken as its start: `usage`, `cannot read`
-  and `malformed` are each followed by a colon and what went wrong.
-- **May a real supplier ignore a cancel?** Taken as no, since the spec calls the call cancellable,
-  and the player never does. One that did would keep its slot past its timeout, so others could go
-  `unasked`, and would hold up the answer past the deadline. The alternative is to run each real
-  call in a process that can be killed.
-- **Do "unlimited" reply lines include a file that's larger than memory?** Taken as no: the file is
-  read whole, so 1 GB of replies takes 1 GB. The alternative is to read it a line at a time.
+None.
 
 ## Rules that must always hold
-1. I get a basket whenever every part has a price. Otherwise I'm told just which parts have none.
-2. No other basket is cheaper than mine, and of equally cheap ones I get my preferred suppliers.
+1. I'm never sold a part that arrives after I need it, and I get a basket whenever every part has a
+   usable offer. Otherwise I'm told just which parts have none.
+2. No basket of usable offers costs less than mine, waiting included, and none that costs the same
+   is ready sooner. Of those that tie on both, I get my preferred suppliers.
 3. Every amount is the quoted price times my quantity, and I pay each delivery fee once, and only to
    a supplier that I buy from.
 4. A quote that comes at or after the deadline, or its call's timeout, never counts.
@@ -27,6 +20,10 @@
    supplier queued for a slot.
 
 ## Other rules
+- Words are separated by one or more spaces, which may also begin or end a line, so a line of spaces
+  is blank. A tab, a byte-order mark, or a CR with no LF after it is malformed.
+- `usage`, `cannot read` and `malformed` are each followed by a colon and what went wrong.
+- The file is read whole, so 1 GB of replies takes 1 GB of memory.
 - Numbers in the file may have leading zeros.
 - Keywords aren't reserved, and a part may have the same name as a supplier.
 - A reply that no call can reach still has to be well formed.
