@@ -9,7 +9,7 @@ spec fn is_priced(part: Part, quotes: [Quote]) -> Bool {
 spec fn is_offered(part: Part, quotes: [Quote], purchase: Purchase) -> Bool {
   purchase.supplier < quotes.size
     and quotes[purchase.supplier].prices.get(part.id) is some(price)
-    and purchase.cost == part.quantity * price
+    and purchase.cost == part.quantity * price.cents
 }
 
 spec fn is_basket(parts: [Part], quotes: [Quote], purchases: [Purchase]) -> Bool {

@@ -3,19 +3,20 @@
 // There are up to 12^200 baskets, but only 2^12 sets of suppliers. Once a set is fixed, each part
 // is best bought from whoever in the set asks least for it. So the search tries one basket for
 // each set.
-import ./order { Cents, Part, Quote, Supplier, max_parts, max_suppliers }
+import ./order { Cents, Days, Part, Quote, Supplier, max_parts, max_suppliers }
 
 part baskets, search_proof
 
 // The cost of a part's whole quantity.
 pub type Cost = Int where 0 <= it <= 100_000_000_000
 
-// Where one part is bought. `supplier` is a position in the list of suppliers.
-pub data Purchase { supplier: Size, cost: Cost }
+// Where one part is bought, and its lead time. `supplier` is a position in the list of suppliers.
+pub data Purchase { supplier: Size, cost: Cost, days: Days }
 
 pub data Basket {
   purchases: List<Purchase>,  // one for each part, in order
   deliveries: List<Size>,     // the positions of the suppliers that are used, in order
+  ready: Days,                // the greatest lead time
   total: Int,
 }
 
@@ -99,7 +100,7 @@ fn search(
     return tried
   }
 
-  improved = add_offers(parts, quotes[next], next, cheapest)
+  improved = add_offers(parts, suppliers, quotes, next, cheapest)
   prove are_offers(parts, quotes, next + 1, improved)
   prove every rival: List<Purchase> {
     if is_basket(parts, quotes, rival) and keeps_up_with(next, cheapest, rival) {
@@ -118,18 +119,23 @@ fn search(
 
 fn add_offers(
   parts: [Part],
-  quote: Quote,
+  suppliers: [Supplier],
+  quotes: [Quote],
   supplier: Size,
   cheapest: [Purchase?],
 ) -> List<Purchase?> {
   proved require cheapest.size == parts.size
 
-  List.filled_by(parts.size, at => better_offer(cheapest[at], offer(parts[at], quote, supplier)))
+  List.filled_by(
+    parts.size,
+    at => better_offer(cheapest[at], offer(parts[at], suppliers, quotes, supplier)),
+  )
 }
 
-fn offer(part: Part, quote: Quote, supplier: Size) -> Purchase? {
-  price = try quote.prices.get(part.id)
-  Purchase { supplier, cost: part.quantity * price }
+fn offer(part: Part, suppliers: [Supplier], quotes: [Quote], supplier: Size) -> Purchase? {
+  price = try quotes[supplier].prices.get(part.id)
+  days = price.days else suppliers[supplier].days
+  Purchase { supplier, cost: part.quantity * price.cents, days }
 }
 
 // A tie goes to the earlier offer, since its supplier is preferred.
@@ -148,11 +154,12 @@ fn complete_basket(suppliers: [Supplier], offers: [Purchase?]) -> Basket? {
       and every at in 0..offers.size { offers[at] == basket.purchases[at] }
   }
 
-  var purchases = List<Purchase>(), total = 0
+  var purchases = List<Purchase>(), total = 0, ready: Days = 0
   for offered in offers {
     purchase = try offered
     purchases.push(purchase)
     total += purchase.cost
+    ready = max(ready, purchase.days)
   }
 
   var deliveries = List<Size>()
@@ -165,7 +172,7 @@ fn complete_basket(suppliers: [Supplier], offers: [Purchase?]) -> Basket? {
     }
   }
 
-  Basket { purchases, deliveries, total }
+  Basket { purchases, deliveries, ready, total }
 }
 
 fn better_basket(take one: Basket?, take other: Basket?) -> Basket? {

@@ -1,5 +1,5 @@
 import random
-import ./models { basket, choose_by_listing }
+import ./models { choose_by_listing, maybe_days }
 
 // Parts are called p0, p1 and so on. Each supplier is its fee and its price for each part.
 fn choose_among(quantities: [order.Quantity], offers: [(Cents, List<Cents?>)]) -> Choice {
@@ -8,13 +8,23 @@ fn choose_among(quantities: [order.Quantity], offers: [(Cents, List<Cents?>)]) -
   quotes = offers.map(((_, prices)) => {
     var quote = Quote {}
     for at, price in prices {
-      if price is some(cents) { quote.prices["p{at}"] = cents }
+      if price is some(cents) { quote.prices["p{at}"] = order.Price { cents } }
     }
 
     quote
   })
 
   choose(parts, suppliers, quotes)
+}
+
+// A basket whose parts all come at once.
+fn basket(purchases: [(Size, Cost)], deliveries: [Size], total: Int) -> Choice {
+  :basket(Basket {
+    purchases: purchases.map(((supplier, cost)) => Purchase { supplier, cost, days: 0 }),
+    deliveries,
+    ready: 0,
+    total,
+  })
 }
 
 test "a second delivery fee can outweigh a cheaper part" {
@@ -49,19 +59,23 @@ test "only the parts that nobody priced are missing" {
 // Amounts are tiny, so that ties are common.
 test "the choice is the one found by listing every basket" (seed: Int) {
   var rng = random.new(seed)
+  most_days: Days = each(0, 3, 365)
   for _ in 0..20 {
-    quantities = List<order.Quantity>.filled_by(1 + rng.below(4), _ => 1 + rng.below(2))
-    offers = List<(Cents, List<Cents?>)>.filled_by(
-      rng.below(6),
-      _ => (
-        rng.below(4),
-        List<Cents?>.filled_by(quantities.size, _ => if rng.below(4) == 0 {
-          none
-        } else {
-          rng.below(3)
-        }),
-      ),
-    )
-    expect choose_among(quantities, offers) == choose_by_listing(quantities, offers)
+    parts = List.filled_by(1 + rng.below(4), at => Part { id: "p{at}", quantity: 1 + rng.below(2) })
+    suppliers = List.filled_by(rng.below(6), at => {
+      Supplier { name: "s{at}", fee: rng.below(4), days: rng.below(most_days + 1) }
+    })
+
+    quotes = suppliers.map(_ => {
+      var quote = Quote {}
+      for part in parts {
+        price = order.Price { cents: rng.below(3), days: maybe_days(edit rng, most_days) }
+        if rng.below(4) > 0 { quote.prices[part.id] = price }
+      }
+
+      quote
+    })
+
+    expect choose(parts, suppliers, quotes) == choose_by_listing(parts, suppliers, quotes)
   }
 }

@@ -6,7 +6,9 @@ import ./playback { Player, Replies, Reply, Script }
 const empty = Quote {}
 const wanted: List<Part> = [Part { id: "hood", quantity: 1 }, Part { id: "clip", quantity: 10 }]
 
-fn hood_at(cents: order.Cents) -> Quote { Quote { prices: Map.of_pairs([("hood", cents)]) } }
+fn hood_at(cents: order.Cents) -> Quote {
+  Quote { prices: Map.of_pairs([("hood", order.Price { cents })]) }
+}
 
 fn policy(
   deadline: Duration,

@@ -3,8 +3,8 @@ import random
 import sim
 import server/scenarios { CommandResult, run_command }
 import ./gathering { Policy }
-import ./models { choose_by_listing, timetable }
-import ./order { Cents, Quantity, Quote }
+import ./models { choose_by_listing, maybe_days, timetable }
+import ./order { Days, Part, Price, Quote, Supplier }
 import ./playback { Reply }
 
 // Runs the command beside a file called s.txt. Only waits take time here, so `took` is exact.
@@ -193,6 +193,41 @@ test "with no suppliers, every part is missing" with scenarios {
   )
 }
 
+test "a price's own lead time replaces the usual one, shorter or longer" with scenarios {
+  expect_answer(
+    """
+      deadline 2000
+      part door 1
+      part lamp 2
+      part clip 10
+      supplier acme 700 days 2
+      reply acme 0 quote clip=30@0 lamp=5000 door=40000@6
+      """,
+    took: 0ms,
+    exit_code: 0,
+    """
+      supplier acme quoted 1
+      buy door 1 acme 40000
+      buy lamp 2 acme 10000
+      buy clip 10 acme 300
+      delivery acme 700
+      arrives door 6
+      arrives lamp 2
+      ready 6 0
+      total 51000
+      """,
+  )
+}
+
+test "a lead time of over a year is malformed" with scenarios {
+  expect_refusal(
+    "s.txt",
+    "deadline 2000\npart hood 1\nsupplier acme 0\nreply acme 0 quote hood=5@366\n",
+    2,
+    "malformed: line 4: a number isn't digits within its limits",
+  )
+}
+
 test "a repeated part is malformed" with scenarios {
   expect_refusal(
     "s.txt",
@@ -217,13 +252,13 @@ test "there has to be exactly one argument" with scenarios {
 // A scenario whose parts are called p0, p1 and so on, and whose suppliers are s0, s1 and so on.
 data Sketch {
   policy: Policy,
-  quantities: List<Quantity>,
-  fees: List<Cents>,
+  parts: List<Part>,
+  suppliers: List<Supplier>,
   replies: List<List<Reply>>,
 }
 
 // Quotes are patchy, so that baskets are split and parts go missing.
-fn random_sketch(seed: Int) -> Sketch {
+fn random_sketch(seed: Int, most_days: Days) -> Sketch {
   var rng = random.new(seed)
   policy = Policy {
     deadline: 100ms * (1 + rng.below(30)),
@@ -232,34 +267,43 @@ fn random_sketch(seed: Int) -> Sketch {
     tries: 1 + rng.below(5),
   }
 
-  quantities = List<Quantity>.filled_by(1 + rng.below(5), _ => 1 + rng.below(3))
-  fees = List<Cents>.filled_by(rng.below(13), _ => rng.below(5))
-  replies = fees.map(_ => List<Reply>.filled_by(rng.below(6), _ => match rng.below(6) {
+  parts = List.filled_by(1 + rng.below(5), at => Part { id: "p{at}", quantity: 1 + rng.below(3) })
+  suppliers = List.filled_by(rng.below(13), at => {
+    Supplier { name: "s{at}", fee: rng.below(5), days: rng.below(most_days + 1) }
+  })
+
+  replies = suppliers.map(_ => List<Reply>.filled_by(rng.below(6), _ => match rng.below(6) {
     0 => :silent
     1 | 2 => :failure(100ms * rng.below(5))
     else => {
       var quote = Quote {}
-      for part in 0..quantities.size {
-        if rng.below(2) == 0 { quote.prices["p{part}"] = rng.below(12) }
+      for part in parts {
+        price = Price { cents: rng.below(12), days: maybe_days(edit rng, most_days) }
+        if rng.below(2) == 0 { quote.prices[part.id] = price }
       }
 
       :quote(100ms * rng.below(5), quote)
     }
   }))
 
-  Sketch { policy, quantities, fees, replies }
+  Sketch { policy, parts, suppliers, replies }
 }
 
 fn Sketch.file(self) -> Text {
   var text = "deadline {@policy.deadline.ms()}\nslots {@policy.slots}\ntries {@policy.tries}\n"
   if @policy.timeout is some(timeout) { text.add("timeout {timeout.ms()}\n") }
-  for at, quantity in @quantities { text.add("part p{at} {quantity}\n") }
-  for at, fee in @fees {
-    text.add("supplier s{at} {fee}\n")
+  for part in @parts { text.add("part {part.id} {part.quantity}\n") }
+  for at, supplier in @suppliers {
+    usual = if supplier.days > 0 { " days {supplier.days}" } else { "" }
+    text.add("supplier s{at} {supplier.fee}{usual}\n")
     for reply in @replies[at] { text.add("reply s{at} {reply_words(reply)}\n") }
   }
 
   text
+}
+
+fn days_after(prefix: Str, days: Days?) -> Text {
+  if days is some(given) { "{prefix}{given}" } else { "" }
 }
 
 fn reply_words(reply: Reply) -> Text {
@@ -267,7 +311,8 @@ fn reply_words(reply: Reply) -> Text {
     :silent => "silent"
     :failure(delay) => "{delay.ms()} fail"
     :quote(delay, quote) => {
-      "{delay.ms()} quote{quote.prices.map((id, price) => " {id}={price}").join("")}"
+      prices = quote.prices.map((id, price) => " {id}={price.cents}{days_after("@", price.days)}")
+      "{delay.ms()} quote{prices.join("")}"
     }
   }
 }
@@ -275,7 +320,7 @@ fn reply_words(reply: Reply) -> Text {
 // What the command should print and how long it should take, by the models alone.
 fn Sketch.expected(self) -> (CommandResult, Duration) {
   (outcomes, took) = timetable(@policy, @replies)
-  var stdout = "", offers = List<(Cents, List<Cents?>)>()
+  var stdout = "", quotes = List<Quote>()
   for at, outcome in outcomes {
     (word, counted): (Str, Quote) = match outcome.status {
       :quoted(quote) => ("quoted", quote)
@@ -285,17 +330,21 @@ fn Sketch.expected(self) -> (CommandResult, Duration) {
     }
 
     stdout.add("supplier s{at} {word} {outcome.calls}\n")
-    prices = List<Cents?>.filled_by(@quantities.size, part => counted.prices.get("p{part}"))
-    offers.push((@fees[at], prices))
+    quotes.push(counted)
   }
 
-  match choose_by_listing(@quantities, offers) {
+  match choose_by_listing(@parts, @suppliers, quotes) {
     :basket(basket) => {
       for at, bought in basket.purchases {
-        stdout.add("buy p{at} {@quantities[at]} s{bought.supplier} {bought.cost}\n")
+        stdout.add("buy p{at} {@parts[at].quantity} s{bought.supplier} {bought.cost}\n")
       }
 
-      for at in basket.deliveries { stdout.add("delivery s{at} {@fees[at]}\n") }
+      for at in basket.deliveries { stdout.add("delivery s{at} {@suppliers[at].fee}\n") }
+      for at, bought in basket.purchases {
+        if bought.days != 0 { stdout.add("arrives p{at} {bought.days}\n") }
+      }
+
+      if basket.ready != 0 { stdout.add("ready {basket.ready} 0\n") }
       (CommandResult { stdout: "{stdout}total {basket.total}\n" }, took)
     }
     :missing(parts) => {
@@ -306,7 +355,7 @@ fn Sketch.expected(self) -> (CommandResult, Duration) {
 }
 
 test "the output, exit code and running time are what the models give" (seed: Int) with scenarios {
-  sketch = random_sketch(seed)
+  sketch = random_sketch(seed, most_days: each(0, 4))
   (expected, took) = sketch.expected()
   expect_run("s.txt", sketch.file(), took, expected)
 }

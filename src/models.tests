@@ -1,7 +1,8 @@
 // Slow, plain versions of gathering and choosing, which the tests compare the program with.
-import ./chooser { Basket, Choice, Cost, Purchase }
+import random
+import ./chooser { Basket, Choice, Purchase }
 import ./gathering { Outcome, Policy, Status }
-import ./order { Cents, Part, Quantity, Quote }
+import ./order { Days, Part, Quote, Supplier }
 import ./playback { Reply }
 
 // Works out R1 to R5 by arithmetic, and returns the outcomes and when gathering ends.
@@ -42,37 +43,34 @@ pub fn timetable(policy: Policy, replies: [List<Reply>]) -> (List<Outcome>, Dura
   (outcomes, min(free_at.max() else panic("there's a slot"), policy.deadline))
 }
 
-pub fn basket(purchases: [(Size, Cost)], deliveries: [Size], total: Int) -> Choice {
-  :basket(Basket {
-    purchases: purchases.map(((supplier, cost)) => Purchase { supplier, cost }),
-    deliveries,
-    total,
-  })
-}
-
 // The spec's own method: list every basket, and take the least by total and then by suppliers.
-pub fn choose_by_listing(quantities: [Quantity], offers: [(Cents, List<Cents?>)]) -> Choice {
-  var baskets: List<List<(Size, Cost)>> = [[]], missing = List<Part>()
-  for at, quantity in quantities {
-    var longer = List<List<(Size, Cost)>>()
-    for supplier, (_, prices) in offers {
-      price = prices[at] else continue
-      for start in baskets { longer.push(start + [(supplier, quantity * price)]) }
+pub fn choose_by_listing(parts: [Part], suppliers: [Supplier], quotes: [Quote]) -> Choice {
+  var listed: List<List<Purchase>> = [[]], missing = List<Part>()
+  for part in parts {
+    var offers = List<Purchase>()
+    for supplier, quote in quotes {
+      price = quote.prices.get(part.id) else continue
+      days = if price.days is some(own) { own } else { suppliers[supplier].days }
+      offers.push(Purchase { supplier, cost: part.quantity * price.cents, days })
     }
 
-    if offers.all(((_, prices)) => prices[at] is none) {
-      missing.push(Part { id: "p{at}", quantity })
-    }
-
-    baskets = longer
+    if offers.is_empty() { missing.push(part) }
+    listed = listed.flat_map(start => offers.map(offer => start + [offer]))
   }
 
-  ranked = baskets.map(lines => {
-    sellers = lines.map(line => line.0)
-    used = Set.of(sellers).keys().sorted()
-    (lines.sum(line => line.1) + used.sum(at => offers[at].0), sellers, lines, used)
-  })
+  baskets = listed.map(purchases => bill(suppliers, purchases))
+  best = baskets.min_by(basket => (basket.total, basket.purchases.map(bought => bought.supplier)))
+  :basket(best else return :missing(missing))
+}
 
-  (total, _, lines, used) = ranked.min() else return :missing(missing)
-  basket(lines, used, total)
+fn bill(suppliers: [Supplier], purchases: [Purchase]) -> Basket {
+  deliveries = Set.of(purchases.map(bought => bought.supplier)).keys().sorted()
+  ready = purchases.map(bought => bought.days).max() else panic("there's a part")
+  total = purchases.sum(bought => bought.cost) + deliveries.sum(at => suppliers[at].fee)
+  Basket { purchases, deliveries, ready, total }
+}
+
+// Draws one of the file's optional numbers of days.
+pub fn maybe_days(edit rng: random.Rng, most_days: Days) -> Days? {
+  if rng.below(2) == 0 { none } else { rng.below(most_days + 1) }
 }

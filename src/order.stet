@@ -2,16 +2,22 @@
 
 pub const max_parts = 200
 pub const max_suppliers = 12
+pub const max_days = 365
 
 pub type Quantity = Int where 1 <= it <= 1000
 
 // A unit price or a delivery fee.
 pub type Cents = Int where 0 <= it <= 100_000_000
 
+pub type Days = Int where 0 <= it <= max_days
+
 pub data Part { id: Text, quantity: Quantity }
 
-// Suppliers are always listed with the preferred ones first.
-pub data Supplier { name: Text, fee: Cents }
+// Suppliers are always listed with the preferred ones first. `days` is the usual lead time.
+pub data Supplier { name: Text, fee: Cents, days: Days = 0 }
+
+// A unit price, with its own lead time if that replaces the supplier's usual one.
+pub data Price { cents: Cents, days: Days? = none }
 
 // One supplier's unit prices, by part ID.
-pub data Quote { prices: Map<Text, Cents> = Map() }
+pub data Quote { prices: Map<Text, Price> = Map() }

@@ -10,7 +10,7 @@ fn timed_call(name: Str) -> (Suppliers.ask, Duration) {
 
 test "each call plays its own supplier's next reply, and then there's silence" {
   sim.set_max_delay(0ms)
-  hood = Quote { prices: Map.of_pairs([("hood", 900)]) }
+  hood = Quote { prices: Map.of_pairs([("hood", order.Price { cents: 900 })]) }
   var script = Script()
   script.add("acme", :failure(50ms))
   script.add("bolt", :quote(2h, hood))

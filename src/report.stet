@@ -47,6 +47,12 @@ fn basket_lines(parts: [Part], suppliers: [Supplier], basket: Basket) -> Text {
     text.add("delivery {suppliers[at].name} {suppliers[at].fee}\n")
   }
 
+  for at, part in parts {
+    days = basket.purchases[at].days
+    if days > 0 { text.add("arrives {part.id} {days}\n") }
+  }
+
+  if basket.ready > 0 { text.add("ready {basket.ready} 0\n") }
   text.add("total {basket.total}\n")
   text
 }

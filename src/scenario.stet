@@ -1,6 +1,6 @@
 // Reads a scenario file, and refuses any breach of its form.
 import ./gathering { Policy, Slots, Tries, max_tries }
-import ./order { Cents, Part, Quantity, Quote, Supplier, max_parts, max_suppliers }
+import ./order { Cents, Days, Part, Price, Quantity, Quote, Supplier, max_parts, max_suppliers }
 import ./playback { Reply, Script }
 
 const max_ms = 600_000
@@ -106,7 +106,8 @@ fn Draft.add_line(edit self, line: [u8]) fails Problem {
     ["slots", n] => set_once(edit @slots, Slots.of(parse_number(n)) else fail :bad_number)
     ["tries", n] => set_once(edit @tries, Tries.of(parse_number(n)) else fail :bad_number)
     ["part", id, quantity] => @add_part(id, quantity)
-    ["supplier", name, fee] => @add_supplier(name, fee)
+    ["supplier", name, fee] => @add_supplier(name, fee, days: 0)
+    ["supplier", name, fee, "days", days] => @add_supplier(name, fee, parse_days(days))
     ["reply", name, ..] => @add_reply(name, words[2..])
     else => fail :unknown_line
   }
@@ -122,13 +123,13 @@ fn Draft.add_part(edit self, id: Str, quantity: Str) fails Problem {
   @parts[id] = Part { id, quantity: Quantity.of(parse_number(quantity)) else fail :bad_number }
 }
 
-fn Draft.add_supplier(edit self, name: Str, fee: Str) fails Problem {
+fn Draft.add_supplier(edit self, name: Str, fee: Str, days: Days) fails Problem {
   claim if (old @suppliers).has(name) { fails }
 
   if not is_name(name) { fail :bad_name }
   if @suppliers.has(name) { fail :repeated_supplier }
   if @suppliers.size == max_suppliers { fail :too_many_suppliers }
-  @suppliers[name] = Supplier { name, fee: parse_cents(fee) }
+  @suppliers[name] = Supplier { name, fee: parse_cents(fee), days }
 }
 
 fn Draft.add_reply(edit self, name: Str, words: [Str]) fails Problem {
@@ -150,7 +151,7 @@ fn Draft.parse_quote(self, words: [Str]) -> Quote fails Problem {
     (id, some(price)) = word.cut('=') else fail :bad_price
     if not @parts.has(id) { fail :unknown_part }
     if quote.prices.has(id) { fail :repeated_price }
-    quote.prices[id] = parse_cents(price)
+    quote.prices[id] = parse_price(price)
   }
 
   quote
@@ -178,6 +179,14 @@ fn parse_number(word: Str) -> Int fails Problem { word.parse_digits(10) else fai
 
 fn parse_cents(word: Str) -> Cents fails Problem {
   Cents.of(parse_number(word)) else fail :bad_number
+}
+
+fn parse_days(word: Str) -> Days fails Problem { Days.of(parse_number(word)) else fail :bad_number }
+
+// Reads PRICE or PRICE@DAYS.
+fn parse_price(word: Str) -> Price fails Problem {
+  (cents, some(days)) = word.cut('@') else return Price { cents: parse_cents(word) }
+  Price { cents: parse_cents(cents), days: parse_days(days) }
 }
 
 fn parse_time(word: Str, at_least: Int) -> Duration fails Problem {

@@ -26,7 +26,7 @@ test "every kind of line is read, in any order" {
   var script = Script()
   script.add("zed", :failure(0ms))
   script.add("zed", :quote(10m, Quote {
-    prices: Map.of_pairs([("Lamp", 0), ("hood-2", 100_000_000)]),
+    prices: Map.of_pairs([("Lamp", Price { cents: 0 }), ("hood-2", Price { cents: 100_000_000 })]),
   }))
 
   script.add("Zed", :silent)
@@ -37,6 +37,18 @@ test "every kind of line is read, in any order" {
     suppliers: [Supplier { name: "zed", fee: 7 }, Supplier { name: "Zed", fee: 100_000_000 }],
     script,
   }
+}
+
+test "a supplier and a price may each have a lead time" {
+  days: Days = each(0, 7, 365)
+  scenario = parse("{start}supplier bolt 5 days {days}\nreply bolt 0 quote hood=9@0{days}")
+  var script = Script()
+  script.add("bolt", :quote(0ms, Quote {
+    prices: Map.of_pairs([("hood", Price { cents: 9, days })]),
+  }))
+
+  expect scenario.suppliers.map(supplier => supplier.days) == [0, days]
+  expect scenario.script == script
 }
 
 test "settings have defaults" {
@@ -68,45 +80,57 @@ test problem_in {
 }
 
 test problem_with {
-  "deadline 500"                      => :repeated_setting
-  "timeout 1\ntimeout 1"              => :repeated_setting
-  "slots 12\nslots 12"                => :repeated_setting
-  "tries 1\ntries 1"                  => :repeated_setting
-  "part hood 2"                       => :repeated_part
-  "supplier acme 1"                   => :repeated_supplier
-  "reply acme 0 quote hood=1 hood=1"  => :repeated_price
-  "timeout 0"                         => :bad_number
-  "timeout 600001"                    => :bad_number
-  "slots 0"                           => :bad_number
-  "slots 13"                          => :bad_number
-  "tries 0"                           => :bad_number
-  "tries 11"                          => :bad_number
-  "tries +1"                          => :bad_number
-  "tries 1\r"                         => :bad_number
-  "tries 1\r\r\n"                     => :bad_number
-  "tries 18446744073709551617"        => :bad_number
-  "part lamp 0"                       => :bad_number
-  "part lamp 1001"                    => :bad_number
-  "supplier bolt -0"                  => :bad_number
-  "supplier bolt 100000001"           => :bad_number
-  "reply acme 600001 fail"            => :bad_number
-  "reply acme 600001 quote"           => :bad_number
-  "reply acme 0 quote hood=100000001" => :bad_number
-  "reply acme 0 quote hood="          => :bad_number
-  "reply acme 0 quote hood=1=1"       => :bad_number
-  "reply acme 0 quote hood"           => :bad_price
-  "reply acme 0 quote =1"             => :unknown_part
-  "reply acme 0 quote Hood=1"         => :unknown_part
-  "part a_b 1"                        => :bad_name
-  "supplier é 1"                      => :bad_name
-  "tries\t1"                          => :unknown_line
-  "Tries 1"                           => :unknown_line
-  "tries 1 1"                         => :unknown_line
-  "part lamp"                         => :unknown_line
-  "reply acme"                        => :unknown_line
-  "reply acme fail"                   => :unknown_line
-  "reply acme 0 silent"               => :unknown_line
-  "reply acme 0 fail hood=1"          => :unknown_line
+  "deadline 500"                         => :repeated_setting
+  "timeout 1\ntimeout 1"                 => :repeated_setting
+  "slots 12\nslots 12"                   => :repeated_setting
+  "tries 1\ntries 1"                     => :repeated_setting
+  "part hood 2"                          => :repeated_part
+  "supplier acme 1"                      => :repeated_supplier
+  "reply acme 0 quote hood=1 hood=1"     => :repeated_price
+  "reply acme 0 quote hood=1@1 hood=2@2" => :repeated_price
+  "supplier acme 1 days 1"               => :repeated_supplier
+  "timeout 0"                            => :bad_number
+  "timeout 600001"                       => :bad_number
+  "slots 0"                              => :bad_number
+  "slots 13"                             => :bad_number
+  "tries 0"                              => :bad_number
+  "tries 11"                             => :bad_number
+  "tries +1"                             => :bad_number
+  "tries 1\r"                            => :bad_number
+  "tries 1\r\r\n"                        => :bad_number
+  "tries 18446744073709551617"           => :bad_number
+  "part lamp 0"                          => :bad_number
+  "part lamp 1001"                       => :bad_number
+  "supplier bolt -0"                     => :bad_number
+  "supplier bolt 100000001"              => :bad_number
+  "reply acme 600001 fail"               => :bad_number
+  "reply acme 600001 quote"              => :bad_number
+  "reply acme 0 quote hood=100000001"    => :bad_number
+  "reply acme 0 quote hood="             => :bad_number
+  "reply acme 0 quote hood=1=1"          => :bad_number
+  "reply acme 0 quote hood=5@"           => :bad_number
+  "reply acme 0 quote hood=@1"           => :bad_number
+  "reply acme 0 quote hood=5@1@2"        => :bad_number
+  "reply acme 0 quote hood=5@-1"         => :bad_number
+  "reply acme 0 quote hood=5@366"        => :bad_number
+  "supplier bolt 0 days 366"             => :bad_number
+  "reply acme 0 quote hood@1"            => :bad_price
+  "reply acme 0 quote hood"              => :bad_price
+  "reply acme 0 quote =1"                => :unknown_part
+  "reply acme 0 quote Hood=1"            => :unknown_part
+  "part a_b 1"                           => :bad_name
+  "supplier é 1"                         => :bad_name
+  "tries\t1"                             => :unknown_line
+  "Tries 1"                              => :unknown_line
+  "tries 1 1"                            => :unknown_line
+  "part lamp"                            => :unknown_line
+  "supplier bolt 0 days"                 => :unknown_line
+  "supplier bolt 0 days 1 1"             => :unknown_line
+  "supplier bolt 0 need 1"               => :unknown_line
+  "reply acme"                           => :unknown_line
+  "reply acme fail"                      => :unknown_line
+  "reply acme 0 silent"                  => :unknown_line
+  "reply acme 0 fail hood=1"             => :unknown_line
   "part acme 1\nsupplier silent 0\nreply silent silent" => none
 }
 
@@ -133,6 +157,7 @@ test "replies that no call can reach are dropped, but still checked" {
   expect parse("{start}{replies}").script.reply_count("acme") == 10
   expect problem_with("{replies}reply acme 0 quote lamp=1") == :unknown_part
   expect problem_with("{replies}reply acme 600001 fail") == :bad_number
+  expect problem_with("{replies}reply acme 0 quote hood=1@366") == :bad_number
   expect problem_with("{replies}reply acme quiet") == :unknown_line
 }
 
