@@ -26,13 +26,19 @@ spec fn fees_of(suppliers: [Supplier], purchases: [Purchase]) -> Int {
     .sum(at => if buys_from(purchases, at) { suppliers[at].fee } else { 0 })
 }
 
+// R11: the greatest lead time.
+spec fn ready_of(purchases: [Purchase]) -> Int {
+  purchases.map(purchase => purchase.days).max() else 0
+}
+
 spec fn total_of(suppliers: [Supplier], purchases: [Purchase]) -> Int {
   purchases.sum(purchase => purchase.cost) + fees_of(suppliers, purchases)
 }
 
-// The basket lists each supplier that it buys from once, in order, and has the right total.
+// The basket lists each supplier that it buys from once, in order, and has the right sums.
 spec fn is_billed(suppliers: [Supplier], basket: Basket) -> Bool {
   basket.total == total_of(suppliers, basket.purchases)
+    and basket.ready == ready_of(basket.purchases)
     and basket.deliveries
       == range_list(0, suppliers.size).filter(at => buys_from(basket.purchases, at))
 }
@@ -50,10 +56,15 @@ spec fn is_preferred(one: [Purchase], other: [Purchase]) -> Bool {
   }
 }
 
-// The lesser total wins, and then preference. A basket also wins over itself.
+// The lesser total wins, then the smaller READY, and then preference. A basket wins over itself.
 spec fn wins_over(suppliers: [Supplier], one: [Purchase], other: [Purchase]) -> Bool {
-  total_of(suppliers, one) < total_of(suppliers, other)
-    or (total_of(suppliers, one) == total_of(suppliers, other) and is_preferred(one, other))
+  if total_of(suppliers, one) != total_of(suppliers, other) {
+    total_of(suppliers, one) < total_of(suppliers, other)
+  } else if ready_of(one) != ready_of(other) {
+    ready_of(one) < ready_of(other)
+  } else {
+    is_preferred(one, other)
+  }
 }
 
 // Only one basket can win over all the others, so `choose`'s claims leave it no choice.

@@ -1,11 +1,11 @@
 // Picks the cheapest complete basket (R6 and R7).
 //
-// There are up to 12^200 baskets, but only 2^12 sets of suppliers. Once a set is fixed, each part
-// is best bought from whoever in the set asks least for it. So the search tries one basket for
-// each set.
-import ./order { Cents, Days, Part, Quote, Supplier, max_parts, max_suppliers }
+// There are up to 12^200 baskets, but only 2^12 sets of suppliers. Once a set and a last day are
+// fixed, each part is best bought from whoever in the set asks least for it by that day. So the
+// search finds each set's best day, and tries one basket for each set.
+import ./order { Cents, Days, Part, Quote, Supplier, max_days, max_parts, max_suppliers }
 
-part baskets, search_proof
+part baskets, calendar, search_proof
 
 // The cost of a part's whole quantity.
 pub type Cost = Int where 0 <= it <= 100_000_000_000
@@ -58,90 +58,41 @@ pub fn choose(parts: [Part], suppliers: [Supplier], quotes: [Quote]) -> Choice {
   unpriced = parts.filter(part => quotes.all(quote => not quote.prices.has(part.id)))
   if not unpriced.is_empty() { return :missing(unpriced) }
 
-  nothing_yet = List<Purchase?>.filled(parts.size, none)
-  :basket(search(parts, suppliers, quotes, 0, nothing_yet) else panic("every part has a price"))
+  offers = parts.map(part => offers_for(part, suppliers, quotes))
+  best = search(suppliers, calendar_of(offers), parts.size, [])
+  :basket(best else panic("every part has a price"))
 }
 
-// Tries each supplier from `next` on both in and out of the set, and returns the best basket.
-// `cheapest` has each part's best offer from the earlier suppliers that are in the set.
+fn offers_for(part: Part, suppliers: [Supplier], quotes: [Quote]) -> List<Purchase> {
+  var offers = List<Purchase>()
+  for supplier, quote in quotes {
+    price = quote.prices.get(part.id) else continue
+    days = price.days else suppliers[supplier].days
+    offers.push(Purchase { supplier, cost: part.quantity * price.cents, days })
+  }
+
+  offers
+}
+
+// `in_set` says which of the first suppliers are in the set. This tries each of the rest both in
+// and out of it, and returns the best basket.
 fn search(
-  parts: [Part],
   suppliers: [Supplier],
-  quotes: [Quote],
-  next: Size,
-  cheapest: [Purchase?],
+  calendar: [List<Arrival>],
+  part_count: Size,
+  in_set: [Bool],
 ) -> Basket? {
-  require parts.size <= max_parts, quotes.size == suppliers.size
-  require next <= suppliers.size <= max_suppliers
-  proved require are_offers(parts, quotes, next, cheapest)
-  claim if result is some(basket) {
-    is_basket(parts, quotes, basket.purchases) and is_billed(suppliers, basket)
+  require part_count <= max_parts, in_set.size <= suppliers.size <= max_suppliers
+  decreases suppliers.size - in_set.size
+
+  if in_set.size == suppliers.size {
+    plan = try best_plan(calendar, part_count, in_set)
+    return complete_basket(suppliers, plan.cheapest)
   }
 
-  claim every rival: List<Purchase> {
-    if is_basket(parts, quotes, rival) and keeps_up_with(next, cheapest, rival) {
-      result is some(basket) and wins_over(suppliers, basket.purchases, rival)
-    }
-  }
-
-  claim if can_complete(parts, quotes, next, cheapest) { result is not none }
-  decreases suppliers.size - next
-
-  if next == suppliers.size {
-    tried = complete_basket(suppliers, cheapest)
-    prove every rival: List<Purchase> {
-      if is_basket(parts, quotes, rival) and keeps_up_with(next, cheapest, rival) {
-        tried is some(basket) and wins_over(suppliers, basket.purchases, rival)
-      }
-    } by {
-      if tried is some(basket) { undercutting_wins(suppliers, basket.purchases, rival) }
-    }
-
-    return tried
-  }
-
-  improved = add_offers(parts, suppliers, quotes, next, cheapest)
-  prove are_offers(parts, quotes, next + 1, improved)
-  prove every rival: List<Purchase> {
-    if is_basket(parts, quotes, rival) and keeps_up_with(next, cheapest, rival) {
-      keeps_up_with(next + 1, if buys_from(rival, next) { improved } else { cheapest }, rival)
-    }
-  }
-
-  prove if can_complete(parts, quotes, next, cheapest) {
-    can_complete(parts, quotes, next + 1, improved)
-  }
-
-  with_next = search(parts, suppliers, quotes, next + 1, improved)
-  without_next = search(parts, suppliers, quotes, next + 1, cheapest)
+  with_next = search(suppliers, calendar, part_count, in_set + [true])
+  without_next = search(suppliers, calendar, part_count, in_set + [false])
   better_basket(with_next, without_next)
-}
-
-fn add_offers(
-  parts: [Part],
-  suppliers: [Supplier],
-  quotes: [Quote],
-  supplier: Size,
-  cheapest: [Purchase?],
-) -> List<Purchase?> {
-  proved require cheapest.size == parts.size
-
-  List.filled_by(
-    parts.size,
-    at => better_offer(cheapest[at], offer(parts[at], suppliers, quotes, supplier)),
-  )
-}
-
-fn offer(part: Part, suppliers: [Supplier], quotes: [Quote], supplier: Size) -> Purchase? {
-  price = try quotes[supplier].prices.get(part.id)
-  days = price.days else suppliers[supplier].days
-  Purchase { supplier, cost: part.quantity * price.cents, days }
-}
-
-// A tie goes to the earlier offer, since its supplier is preferred.
-fn better_offer(earlier: Purchase?, later: Purchase?) -> Purchase? {
-  first = earlier else return later
-  if later is some(second) and second.cost < first.cost { second } else { first }
 }
 
 // Returns none if some part has no offer.
@@ -190,7 +141,11 @@ fn better_basket(take one: Basket?, take other: Basket?) -> Basket? {
 fn is_better(basket: Basket, other: Basket) -> Bool {
   proved require basket.purchases.size == other.purchases.size
   claim if basket.total != other.total { result == (basket.total < other.total) }
-  claim if basket.total == other.total {
+  claim if basket.total == other.total and basket.ready != other.ready {
+    result == (basket.ready < other.ready)
+  }
+
+  claim if basket.total == other.total and basket.ready == other.ready {
     if result {
       is_preferred(basket.purchases, other.purchases)
     } else {
@@ -199,6 +154,7 @@ fn is_better(basket: Basket, other: Basket) -> Bool {
   }
 
   if basket.total != other.total { return basket.total < other.total }
+  if basket.ready != other.ready { return basket.ready < other.ready }
 
   for at, purchase in basket.purchases {
     rival = other.purchases[at].supplier

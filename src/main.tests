@@ -219,6 +219,34 @@ test "a price's own lead time replaces the usual one, shorter or longer" with sc
   )
 }
 
+test "between equal totals the sooner basket wins, and then the preferred supplier" with scenarios {
+  expect_answer(
+    """
+      deadline 2000
+      part hood 1
+      part lamp 1
+      supplier acme 0
+      supplier bolt 0
+      reply acme 0 quote hood=1000@5 lamp=500@3
+      reply bolt 0 quote hood=1000@3 lamp=500@1
+      """,
+    took: 0ms,
+    exit_code: 0,
+    """
+      supplier acme quoted 1
+      supplier bolt quoted 1
+      buy hood 1 bolt 1000
+      buy lamp 1 acme 500
+      delivery acme 0
+      delivery bolt 0
+      arrives hood 3
+      arrives lamp 3
+      ready 3 0
+      total 1500
+      """,
+  )
+}
+
 test "a lead time of over a year is malformed" with scenarios {
   expect_refusal(
     "s.txt",

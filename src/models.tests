@@ -43,7 +43,7 @@ pub fn timetable(policy: Policy, replies: [List<Reply>]) -> (List<Outcome>, Dura
   (outcomes, min(free_at.max() else panic("there's a slot"), policy.deadline))
 }
 
-// The spec's own method: list every basket, and take the least by total and then by suppliers.
+// The spec's own method: list every basket, and take the least by total, READY and suppliers.
 pub fn choose_by_listing(parts: [Part], suppliers: [Supplier], quotes: [Quote]) -> Choice {
   var listed: List<List<Purchase>> = [[]], missing = List<Part>()
   for part in parts {
@@ -59,7 +59,10 @@ pub fn choose_by_listing(parts: [Part], suppliers: [Supplier], quotes: [Quote]) 
   }
 
   baskets = listed.map(purchases => bill(suppliers, purchases))
-  best = baskets.min_by(basket => (basket.total, basket.purchases.map(bought => bought.supplier)))
+  best = baskets.min_by(basket => {
+    (basket.total, basket.ready, basket.purchases.map(bought => bought.supplier))
+  })
+
   :basket(best else return :missing(missing))
 }
 

@@ -5,33 +5,8 @@
 // If their totals are equal then so is each cost, and each tie went to the preferred supplier.
 part of chooser
 
-// Each offer that's held is a real one, from a supplier before `next`.
-spec fn are_offers(parts: [Part], quotes: [Quote], next: Int, cheapest: [Purchase?]) -> Bool {
-  cheapest.size == parts.size and every at in 0..parts.size {
-    if cheapest[at] is some(held) { held.supplier < next and is_offered(parts[at], quotes, held) }
-  }
-}
-
-// Each part has an offer already, or will get one from a supplier that's still to be tried.
-spec fn can_complete(parts: [Part], quotes: [Quote], next: Size, cheapest: [Purchase?]) -> Bool {
-  cheapest.size == parts.size and every at in 0..parts.size {
-    cheapest[at] is not none
-      or any later in next..quotes.size { quotes[later].prices.has(parts[at].id) }
-  }
-}
-
 spec fn undercuts(one: Purchase, other: Purchase) -> Bool {
   one.cost < other.cost or (one.cost == other.cost and one.supplier <= other.supplier)
-}
-
-// What holds on the way to the rival's set, once the suppliers before `next` are decided.
-spec fn keeps_up_with(next: Int, cheapest: [Purchase?], rival: [Purchase]) -> Bool {
-  cheapest.size == rival.size and every at in 0..rival.size {
-    (if cheapest[at] is some(held) { buys_from(rival, held.supplier) })
-      and (if rival[at].supplier < next {
-        cheapest[at] is some(held) and undercuts(held, rival[at])
-      })
-  }
 }
 
 proof fn costs_compare(one: [Purchase], other: [Purchase]) {
