@@ -31,14 +31,21 @@ spec fn ready_of(purchases: [Purchase]) -> Int {
   purchases.map(purchase => purchase.days).max() else 0
 }
 
-spec fn total_of(suppliers: [Supplier], purchases: [Purchase]) -> Int {
-  purchases.sum(purchase => purchase.cost) + fees_of(suppliers, purchases)
+spec fn cost_of_waiting(waiting: Waiting, ready: Int) -> Int {
+  if ready <= waiting.free_days { 0 } else { waiting.per_day * (ready - waiting.free_days) }
+}
+
+spec fn total_of(suppliers: [Supplier], waiting: Waiting, purchases: [Purchase]) -> Int {
+  purchases.sum(purchase => purchase.cost)
+    + fees_of(suppliers, purchases)
+    + cost_of_waiting(waiting, ready_of(purchases))
 }
 
 // The basket lists each supplier that it buys from once, in order, and has the right sums.
-spec fn is_billed(suppliers: [Supplier], basket: Basket) -> Bool {
-  basket.total == total_of(suppliers, basket.purchases)
+spec fn is_billed(suppliers: [Supplier], waiting: Waiting, basket: Basket) -> Bool {
+  basket.total == total_of(suppliers, waiting, basket.purchases)
     and basket.ready == ready_of(basket.purchases)
+    and basket.waiting_cost == cost_of_waiting(waiting, basket.ready)
     and basket.deliveries
       == range_list(0, suppliers.size).filter(at => buys_from(basket.purchases, at))
 }
@@ -57,9 +64,14 @@ spec fn is_preferred(one: [Purchase], other: [Purchase]) -> Bool {
 }
 
 // The lesser total wins, then the smaller READY, and then preference. A basket wins over itself.
-spec fn wins_over(suppliers: [Supplier], one: [Purchase], other: [Purchase]) -> Bool {
-  if total_of(suppliers, one) != total_of(suppliers, other) {
-    total_of(suppliers, one) < total_of(suppliers, other)
+spec fn wins_over(
+  suppliers: [Supplier],
+  waiting: Waiting,
+  one: [Purchase],
+  other: [Purchase],
+) -> Bool {
+  if total_of(suppliers, waiting, one) != total_of(suppliers, waiting, other) {
+    total_of(suppliers, waiting, one) < total_of(suppliers, waiting, other)
   } else if ready_of(one) != ready_of(other) {
     ready_of(one) < ready_of(other)
   } else {
@@ -72,11 +84,12 @@ pub proof fn winner_is_unique(
   parts: [Part],
   suppliers: [Supplier],
   quotes: [Quote],
+  waiting: Waiting,
   one: [Purchase],
   other: [Purchase],
 ) {
   require is_basket(parts, quotes, one), is_basket(parts, quotes, other)
-  require wins_over(suppliers, one, other), wins_over(suppliers, other, one)
+  require wins_over(suppliers, waiting, one, other), wins_over(suppliers, waiting, other, one)
   claim one == other
 
   prove every end in 0..=one.size { agree_before(one, other, end) }

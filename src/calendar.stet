@@ -35,19 +35,24 @@ fn Cart.consider(edit self, part: Size, offer: Purchase) {
   @cost += offer.cost
 }
 
-// Each part's cheapest offer by some day. `subtotal` leaves out the fees.
+// Each part's cheapest offer by some day. `subtotal` has the wait until then, but no fees.
 data Plan { cheapest: List<Purchase?>, subtotal: Int }
 
 // Returns the earliest of the set's cheapest plans, or none if it can't supply every part.
-fn best_plan(calendar: [List<Arrival>], part_count: Size, in_set: [Bool]) -> Plan? {
+fn best_plan(
+  waiting: Waiting,
+  calendar: [List<Arrival>],
+  part_count: Size,
+  in_set: [Bool],
+) -> Plan? {
   var cart = Cart(part_count), best: Plan? = none
-  for arrivals in calendar {
+  for day, arrivals in calendar {
     for arrival in arrivals {
       if in_set[arrival.offer.supplier] { cart.consider(arrival.part, arrival.offer) }
     }
 
     if cart.unfilled > 0 { continue }
-    subtotal = cart.cost
+    subtotal = cart.cost + waiting.cost(day)
     if best is some(earlier) and earlier.subtotal <= subtotal { continue }
     best = Plan { cheapest: cart.cheapest, subtotal }
   }

@@ -3,7 +3,7 @@
 // There are up to 12^200 baskets, but only 2^12 sets of suppliers. Once a set and a last day are
 // fixed, each part is best bought from whoever in the set asks least for it by that day. So the
 // search finds each set's best day, and tries one basket for each set.
-import ./order { Cents, Days, Part, Quote, Supplier, max_days, max_parts, max_suppliers }
+import ./order { Cents, Days, Part, Quote, Supplier, Waiting, max_days, max_parts, max_suppliers }
 
 part baskets, calendar, search_proof
 
@@ -17,13 +17,14 @@ pub data Basket {
   purchases: List<Purchase>,  // one for each part, in order
   deliveries: List<Size>,     // the positions of the suppliers that are used, in order
   ready: Days,                // the greatest lead time
+  waiting_cost: Int,
   total: Int,
 }
 
 pub type Choice = basket(Basket) | missing(List<Part>)
 
 // `quotes` has each supplier's counted quote, or an empty one if it has none.
-pub fn choose(parts: [Part], suppliers: [Supplier], quotes: [Quote]) -> Choice {
+pub fn choose(parts: [Part], suppliers: [Supplier], quotes: [Quote], waiting: Waiting) -> Choice {
   require parts.size <= max_parts, quotes.size == suppliers.size <= max_suppliers
 
   // P1: there's a basket exactly when every part has a price, and otherwise the unpriced parts.
@@ -34,12 +35,12 @@ pub fn choose(parts: [Part], suppliers: [Supplier], quotes: [Quote]) -> Choice {
 
   // P2: it's a basket of quoted prices, it's billed correctly, and it wins over every basket.
   claim if result is :basket(basket) {
-    is_basket(parts, quotes, basket.purchases) and is_billed(suppliers, basket)
+    is_basket(parts, quotes, basket.purchases) and is_billed(suppliers, waiting, basket)
   }
 
   claim if result is :basket(basket) {
     every rival: List<Purchase> {
-      if is_basket(parts, quotes, rival) { wins_over(suppliers, basket.purchases, rival) }
+      if is_basket(parts, quotes, rival) { wins_over(suppliers, waiting, basket.purchases, rival) }
     }
   }
 
@@ -59,7 +60,7 @@ pub fn choose(parts: [Part], suppliers: [Supplier], quotes: [Quote]) -> Choice {
   if not unpriced.is_empty() { return :missing(unpriced) }
 
   offers = parts.map(part => offers_for(part, suppliers, quotes))
-  best = search(suppliers, calendar_of(offers), parts.size, [])
+  best = search(suppliers, waiting, calendar_of(offers), parts.size, [])
   :basket(best else panic("every part has a price"))
 }
 
@@ -78,6 +79,7 @@ fn offers_for(part: Part, suppliers: [Supplier], quotes: [Quote]) -> List<Purcha
 // and out of it, and returns the best basket.
 fn search(
   suppliers: [Supplier],
+  waiting: Waiting,
   calendar: [List<Arrival>],
   part_count: Size,
   in_set: [Bool],
@@ -86,21 +88,21 @@ fn search(
   decreases suppliers.size - in_set.size
 
   if in_set.size == suppliers.size {
-    plan = try best_plan(calendar, part_count, in_set)
-    return complete_basket(suppliers, plan.cheapest)
+    plan = try best_plan(waiting, calendar, part_count, in_set)
+    return complete_basket(suppliers, waiting, plan.cheapest)
   }
 
-  with_next = search(suppliers, calendar, part_count, in_set + [true])
-  without_next = search(suppliers, calendar, part_count, in_set + [false])
+  with_next = search(suppliers, waiting, calendar, part_count, in_set + [true])
+  without_next = search(suppliers, waiting, calendar, part_count, in_set + [false])
   better_basket(with_next, without_next)
 }
 
 // Returns none if some part has no offer.
-fn complete_basket(suppliers: [Supplier], offers: [Purchase?]) -> Basket? {
+fn complete_basket(suppliers: [Supplier], waiting: Waiting, offers: [Purchase?]) -> Basket? {
   require offers.size <= max_parts, suppliers.size <= max_suppliers
   claim (result is not none) == every offered in offers { offered is not none }
   claim if result is some(basket) {
-    is_billed(suppliers, basket)
+    is_billed(suppliers, waiting, basket)
       and basket.purchases.size == offers.size
       and every at in 0..offers.size { offers[at] == basket.purchases[at] }
   }
@@ -113,9 +115,12 @@ fn complete_basket(suppliers: [Supplier], offers: [Purchase?]) -> Basket? {
     ready = max(ready, purchase.days)
   }
 
+  waiting_cost = waiting.cost(ready)
+  total += waiting_cost
+
   var deliveries = List<Size>()
   for at, supplier in suppliers {
-    invariant total == total_of(suppliers[..at], purchases)
+    invariant total == total_of(suppliers[..at], waiting, purchases)
 
     if purchases.any(purchase => purchase.supplier == at) {
       deliveries.push(at)
@@ -123,7 +128,7 @@ fn complete_basket(suppliers: [Supplier], offers: [Purchase?]) -> Basket? {
     }
   }
 
-  Basket { purchases, deliveries, ready, total }
+  Basket { purchases, deliveries, ready, waiting_cost, total }
 }
 
 fn better_basket(take one: Basket?, take other: Basket?) -> Basket? {

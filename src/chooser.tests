@@ -14,7 +14,7 @@ fn choose_among(quantities: [order.Quantity], offers: [(Cents, List<Cents?>)]) -
     quote
   })
 
-  choose(parts, suppliers, quotes)
+  choose(parts, suppliers, quotes, Waiting {})
 }
 
 // A basket whose parts all come at once.
@@ -23,6 +23,7 @@ fn basket(purchases: [(Size, Cost)], deliveries: [Size], total: Int) -> Choice {
     purchases: purchases.map(((supplier, cost)) => Purchase { supplier, cost, days: 0 }),
     deliveries,
     ready: 0,
+    waiting_cost: 0,
     total,
   })
 }
@@ -76,6 +77,8 @@ test "the choice is the one found by listing every basket" (seed: Int) {
       quote
     })
 
-    expect choose(parts, suppliers, quotes) == choose_by_listing(parts, suppliers, quotes)
+    waiting = Waiting { per_day: rng.below(3), free_days: rng.below(most_days + 1) }
+    expect choose(parts, suppliers, quotes, waiting)
+      == choose_by_listing(parts, suppliers, quotes, waiting)
   }
 }

@@ -4,7 +4,7 @@ import sim
 import server/scenarios { CommandResult, run_command }
 import ./gathering { Policy }
 import ./models { choose_by_listing, maybe_days, timetable }
-import ./order { Days, Part, Price, Quote, Supplier }
+import ./order { Days, Part, Price, Quote, Supplier, Waiting }
 import ./playback { Reply }
 
 // Runs the command beside a file called s.txt. Only waits take time here, so `took` is exact.
@@ -247,6 +247,93 @@ test "between equal totals the sooner basket wins, and then the preferred suppli
   )
 }
 
+test "a dearer part wins if it saves more in waiting" with scenarios {
+  expect_answer(
+    """
+      deadline 2000
+      waiting 4000 2
+      part hood 1
+      supplier acme 500 days 9
+      supplier bolt 500 days 3
+      reply acme 0 quote hood=28500
+      reply bolt 0 quote hood=30000
+      """,
+    took: 0ms,
+    exit_code: 0,
+    """
+      supplier acme quoted 1
+      supplier bolt quoted 1
+      buy hood 1 bolt 30000
+      delivery bolt 500
+      arrives hood 3
+      ready 3 4000
+      total 34500
+      """,
+  )
+}
+
+test "only the slowest part is waited for, and a fee is paid once" with scenarios {
+  expect_answer(
+    """
+      deadline 2000
+      part door 1
+      part lamp 2
+      part clip 10
+      supplier acme 700 days 2
+      supplier bolt 0
+      reply acme 0 quote door=40000@6 lamp=5000 clip=30@0
+      reply bolt 0 quote lamp=5200 clip=40
+      waiting 1000 0
+      """,
+    took: 0ms,
+    exit_code: 0,
+    """
+      supplier acme quoted 1
+      supplier bolt quoted 1
+      buy door 1 acme 40000
+      buy lamp 2 acme 10000
+      buy clip 10 acme 300
+      delivery acme 700
+      arrives door 6
+      arrives lamp 2
+      ready 6 6000
+      total 57000
+      """,
+  )
+}
+
+test "a basket that's ready at once has no lines about days" with scenarios {
+  expect_answer(
+    """
+      deadline 2000
+      waiting 100000000 0
+      part hood 1
+      supplier acme 0 days 365
+      supplier bolt 50 days 7
+      reply acme 0 quote hood=0
+      reply bolt 0 quote hood=900@0
+      """,
+    took: 0ms,
+    exit_code: 0,
+    """
+      supplier acme quoted 1
+      supplier bolt quoted 1
+      buy hood 1 bolt 900
+      delivery bolt 50
+      total 950
+      """,
+  )
+}
+
+test "a waiting cost without its free days is malformed" with scenarios {
+  expect_refusal(
+    "s.txt",
+    "deadline 2000\nwaiting 4000\npart hood 1\n",
+    2,
+    "malformed: line 2: not a setting, a part, a supplier or a reply",
+  )
+}
+
 test "a lead time of over a year is malformed" with scenarios {
   expect_refusal(
     "s.txt",
@@ -283,6 +370,7 @@ data Sketch {
   parts: List<Part>,
   suppliers: List<Supplier>,
   replies: List<List<Reply>>,
+  waiting: Waiting,
 }
 
 // Quotes are patchy, so that baskets are split and parts go missing.
@@ -314,12 +402,17 @@ fn random_sketch(seed: Int, most_days: Days) -> Sketch {
     }
   }))
 
-  Sketch { policy, parts, suppliers, replies }
+  waiting = Waiting { per_day: rng.below(3), free_days: rng.below(most_days + 1) }
+  Sketch { policy, parts, suppliers, replies, waiting }
 }
 
 fn Sketch.file(self) -> Text {
   var text = "deadline {@policy.deadline.ms()}\nslots {@policy.slots}\ntries {@policy.tries}\n"
   if @policy.timeout is some(timeout) { text.add("timeout {timeout.ms()}\n") }
+  if @waiting != Waiting {} {
+    text.add("waiting {@waiting.per_day} {@waiting.free_days}\n")
+  }
+
   for part in @parts { text.add("part {part.id} {part.quantity}\n") }
   for at, supplier in @suppliers {
     usual = if supplier.days > 0 { " days {supplier.days}" } else { "" }
@@ -361,7 +454,7 @@ fn Sketch.expected(self) -> (CommandResult, Duration) {
     quotes.push(counted)
   }
 
-  match choose_by_listing(@parts, @suppliers, quotes) {
+  match choose_by_listing(@parts, @suppliers, quotes, @waiting) {
     :basket(basket) => {
       for at, bought in basket.purchases {
         stdout.add("buy p{at} {@parts[at].quantity} s{bought.supplier} {bought.cost}\n")
@@ -372,7 +465,7 @@ fn Sketch.expected(self) -> (CommandResult, Duration) {
         if bought.days != 0 { stdout.add("arrives p{at} {bought.days}\n") }
       }
 
-      if basket.ready != 0 { stdout.add("ready {basket.ready} 0\n") }
+      if basket.ready != 0 { stdout.add("ready {basket.ready} {basket.waiting_cost}\n") }
       (CommandResult { stdout: "{stdout}total {basket.total}\n" }, took)
     }
     :missing(parts) => {

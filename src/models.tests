@@ -2,7 +2,7 @@
 import random
 import ./chooser { Basket, Choice, Purchase }
 import ./gathering { Outcome, Policy, Status }
-import ./order { Days, Part, Quote, Supplier }
+import ./order { Days, Part, Quote, Supplier, Waiting }
 import ./playback { Reply }
 
 // Works out R1 to R5 by arithmetic, and returns the outcomes and when gathering ends.
@@ -44,7 +44,12 @@ pub fn timetable(policy: Policy, replies: [List<Reply>]) -> (List<Outcome>, Dura
 }
 
 // The spec's own method: list every basket, and take the least by total, READY and suppliers.
-pub fn choose_by_listing(parts: [Part], suppliers: [Supplier], quotes: [Quote]) -> Choice {
+pub fn choose_by_listing(
+  parts: [Part],
+  suppliers: [Supplier],
+  quotes: [Quote],
+  waiting: Waiting,
+) -> Choice {
   var listed: List<List<Purchase>> = [[]], missing = List<Part>()
   for part in parts {
     var offers = List<Purchase>()
@@ -58,7 +63,7 @@ pub fn choose_by_listing(parts: [Part], suppliers: [Supplier], quotes: [Quote]) 
     listed = listed.flat_map(start => offers.map(offer => start + [offer]))
   }
 
-  baskets = listed.map(purchases => bill(suppliers, purchases))
+  baskets = listed.map(purchases => bill(suppliers, waiting, purchases))
   best = baskets.min_by(basket => {
     (basket.total, basket.ready, basket.purchases.map(bought => bought.supplier))
   })
@@ -66,11 +71,18 @@ pub fn choose_by_listing(parts: [Part], suppliers: [Supplier], quotes: [Quote]) 
   :basket(best else return :missing(missing))
 }
 
-fn bill(suppliers: [Supplier], purchases: [Purchase]) -> Basket {
+fn bill(suppliers: [Supplier], waiting: Waiting, purchases: [Purchase]) -> Basket {
   deliveries = Set.of(purchases.map(bought => bought.supplier)).keys().sorted()
   ready = purchases.map(bought => bought.days).max() else panic("there's a part")
-  total = purchases.sum(bought => bought.cost) + deliveries.sum(at => suppliers[at].fee)
-  Basket { purchases, deliveries, ready, total }
+  waiting_cost = if ready > waiting.free_days {
+    waiting.per_day * (ready - waiting.free_days)
+  } else {
+    0
+  }
+
+  total =
+    purchases.sum(bought => bought.cost) + deliveries.sum(at => suppliers[at].fee) + waiting_cost
+  Basket { purchases, deliveries, ready, waiting_cost, total }
 }
 
 // Draws one of the file's optional numbers of days.

@@ -21,3 +21,8 @@ pub data Price { cents: Cents, days: Days? = none }
 
 // One supplier's unit prices, by part ID.
 pub data Quote { prices: Map<Text, Price> = Map() }
+
+// What it costs that the car waits for its parts.
+pub data Waiting { per_day: Cents = 0, free_days: Days = 0 }
+
+pub fn Waiting.cost(self, ready: Days) -> Int { @per_day * max(ready - @free_days, 0) }

@@ -52,7 +52,7 @@ fn basket_lines(parts: [Part], suppliers: [Supplier], basket: Basket) -> Text {
     if days > 0 { text.add("arrives {part.id} {days}\n") }
   }
 
-  if basket.ready > 0 { text.add("ready {basket.ready} 0\n") }
+  if basket.ready > 0 { text.add("ready {basket.ready} {basket.waiting_cost}\n") }
   text.add("total {basket.total}\n")
   text
 }

@@ -1,12 +1,20 @@
 // Reads a scenario file, and refuses any breach of its form.
 import ./gathering { Policy, Slots, Tries, max_tries }
-import ./order { Cents, Days, Part, Price, Quantity, Quote, Supplier, max_parts, max_suppliers }
+import ./order {
+  Cents, Days, Part, Price, Quantity, Quote, Supplier, Waiting, max_parts, max_suppliers,
+}
 import ./playback { Reply, Script }
 
 const max_ms = 600_000
 const name_bytes = ascii_set_where(c => c is 'a'..='z' | 'A'..='Z' | '0'..='9' | '-')
 
-pub data Scenario { policy: Policy, parts: List<Part>, suppliers: List<Supplier>, script: Script }
+pub data Scenario {
+  policy: Policy,
+  parts: List<Part>,
+  suppliers: List<Supplier>,
+  waiting: Waiting,
+  script: Script,
+}
 
 pub table Problem    | message: LogLine {
   unknown_line       | "not a setting, a part, a supplier or a reply"
@@ -88,6 +96,7 @@ type Draft {
   timeout: Duration? = none,
   slots: Slots? = none,
   tries: Tries? = none,
+  waiting: Waiting? = none,
   parts: Map<Text, Part> = Map(),
   suppliers: Map<Text, Supplier> = Map(),
   script: Script = Script(),
@@ -105,6 +114,9 @@ fn Draft.add_line(edit self, line: [u8]) fails Problem {
     ["timeout", ms] => set_once(edit @timeout, parse_time(ms, at_least: 1))
     ["slots", n] => set_once(edit @slots, Slots.of(parse_number(n)) else fail :bad_number)
     ["tries", n] => set_once(edit @tries, Tries.of(parse_number(n)) else fail :bad_number)
+    ["waiting", cents, free] => {
+      set_once(edit @waiting, Waiting { per_day: parse_cents(cents), free_days: parse_days(free) })
+    }
     ["part", id, quantity] => @add_part(id, quantity)
     ["supplier", name, fee] => @add_supplier(name, fee, days: 0)
     ["supplier", name, fee, "days", days] => @add_supplier(name, fee, parse_days(days))
@@ -164,6 +176,7 @@ fn Draft.finish(take self) -> Scenario fails Problem {
     policy: Policy { deadline, timeout: @timeout, slots: @slots else 12, tries: @tries else 1 },
     parts: @parts.values(),
     suppliers: @suppliers.values(),
+    waiting: @waiting else Waiting {},
     script: @script,
   }
 }

@@ -21,6 +21,7 @@ test "every kind of line is read, in any order" {
     reply Zed silent
     reply Zed 5 quote
     slots 3
+    waiting 100000000 365
     deadline 600000
     """)
   var script = Script()
@@ -35,6 +36,7 @@ test "every kind of line is read, in any order" {
     policy: Policy { deadline: 10m, timeout: 1ms, slots: 3, tries: 10 },
     parts: [Part { id: "hood-2", quantity: 1000 }, Part { id: "Lamp", quantity: 1 }],
     suppliers: [Supplier { name: "zed", fee: 7 }, Supplier { name: "Zed", fee: 100_000_000 }],
+    waiting: Waiting { per_day: 100_000_000, free_days: 365 },
     script,
   }
 }
@@ -53,6 +55,7 @@ test "a supplier and a price may each have a lead time" {
 
 test "settings have defaults" {
   expect parse(start).policy == Policy { deadline: 500ms, timeout: none, slots: 12, tries: 1 }
+  expect parse(start).waiting.cost(365) == 0
 }
 
 test "line ends, blank lines, extra spaces and leading zeros change nothing" {
@@ -84,6 +87,7 @@ test problem_with {
   "timeout 1\ntimeout 1"                 => :repeated_setting
   "slots 12\nslots 12"                   => :repeated_setting
   "tries 1\ntries 1"                     => :repeated_setting
+  "waiting 0 0\nwaiting 0 0"             => :repeated_setting
   "part hood 2"                          => :repeated_part
   "supplier acme 1"                      => :repeated_supplier
   "reply acme 0 quote hood=1 hood=1"     => :repeated_price
@@ -99,6 +103,8 @@ test problem_with {
   "tries 1\r"                            => :bad_number
   "tries 1\r\r\n"                        => :bad_number
   "tries 18446744073709551617"           => :bad_number
+  "waiting 100000001 0"                  => :bad_number
+  "waiting 0 366"                        => :bad_number
   "part lamp 0"                          => :bad_number
   "part lamp 1001"                       => :bad_number
   "supplier bolt -0"                     => :bad_number
@@ -123,6 +129,8 @@ test problem_with {
   "tries\t1"                             => :unknown_line
   "Tries 1"                              => :unknown_line
   "tries 1 1"                            => :unknown_line
+  "waiting 1"                            => :unknown_line
+  "waiting 1 1 1"                        => :unknown_line
   "part lamp"                            => :unknown_line
   "supplier bolt 0 days"                 => :unknown_line
   "supplier bolt 0 days 1 1"             => :unknown_line

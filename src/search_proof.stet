@@ -19,20 +19,33 @@ proof fn costs_compare(one: [Purchase], other: [Purchase]) {
   if one.size > 0 { costs_compare(one[..one.size - 1], other[..one.size - 1]) }
 }
 
-proof fn undercutting_wins(suppliers: [Supplier], one: [Purchase], rival: [Purchase]) {
+proof fn undercutting_wins(
+  suppliers: [Supplier],
+  waiting: Waiting,
+  one: [Purchase],
+  rival: [Purchase],
+) {
   require one.size == rival.size
   require every at in 0..one.size {
     undercuts(one[at], rival[at]) and buys_from(rival, one[at].supplier)
   }
 
-  claim wins_over(suppliers, one, rival)
+  claim wins_over(suppliers, waiting, one, rival)
 
   costs_compare(one, rival)
 }
 
-proof fn winning_is_transitive(suppliers: [Supplier], a: [Purchase], b: [Purchase], c: [Purchase]) {
-  about wins_over(suppliers, a, b), wins_over(suppliers, b, c)
-  claim if wins_over(suppliers, a, b) and wins_over(suppliers, b, c) { wins_over(suppliers, a, c) }
+proof fn winning_is_transitive(
+  suppliers: [Supplier],
+  waiting: Waiting,
+  a: [Purchase],
+  b: [Purchase],
+  c: [Purchase],
+) {
+  about wins_over(suppliers, waiting, a, b), wins_over(suppliers, waiting, b, c)
+  claim if wins_over(suppliers, waiting, a, b) and wins_over(suppliers, waiting, b, c) {
+    wins_over(suppliers, waiting, a, c)
+  }
 
   if is_preferred(a, b) and is_preferred(b, c) {
     prove every end in 0..=a.size {
