@@ -1,20 +1,58 @@
-// The spec's rules about baskets (R6 and R7), as the chooser's claims use them. None of this runs.
+// The spec's rules about offers and baskets, as the chooser's claims use them. None of this runs.
 part of chooser
 
-spec fn is_priced(part: Part, quotes: [Quote]) -> Bool {
-  any quote in quotes { quote.prices.has(part.id) }
+// R9: the part's whole quantity comes from one supplier, at its quoted price and lead time.
+spec fn is_offered(part: Part, suppliers: [Supplier], quotes: [Quote], offer: Purchase) -> Bool {
+  offer.supplier < quotes.size
+    and offer.supplier < suppliers.size
+    and quotes[offer.supplier].prices.get(part.id) is some(price)
+    and offer.cost == part.quantity * price.cents
+    and offer.days == if price.days is some(own) { own } else { suppliers[offer.supplier].days }
 }
 
-// The part's whole quantity comes from one supplier, at the price that it quoted.
-spec fn is_offered(part: Part, quotes: [Quote], purchase: Purchase) -> Bool {
-  purchase.supplier < quotes.size
-    and quotes[purchase.supplier].prices.get(part.id) is some(price)
-    and purchase.cost == part.quantity * price.cents
+// R10: a part's own limit comes first, and then the order's.
+spec fn is_in_time(part: Part, need: Days?, offer: Purchase) -> Bool {
+  match (part.need, need) {
+    (some(own), _) => offer.days <= own
+    (none, some(general)) => offer.days <= general
+    (none, none) => true
+  }
 }
 
-spec fn is_basket(parts: [Part], quotes: [Quote], purchases: [Purchase]) -> Bool {
+spec fn is_usable(
+  part: Part,
+  suppliers: [Supplier],
+  quotes: [Quote],
+  need: Days?,
+  offer: Purchase,
+) -> Bool {
+  is_offered(part, suppliers, quotes, offer) and is_in_time(part, need, offer)
+}
+
+spec fn can_buy(part: Part, suppliers: [Supplier], quotes: [Quote], need: Days?) -> Bool {
+  any offer: Purchase { is_usable(part, suppliers, quotes, need, offer) }
+}
+
+// R12: if the part has offers, the shortage names the least by days, cost and supplier.
+spec fn names_soonest(suppliers: [Supplier], quotes: [Quote], shortage: Shortage) -> Bool {
+  (if shortage.soonest is some(named) { is_offered(shortage.part, suppliers, quotes, named) })
+    and every other: Purchase {
+      if is_offered(shortage.part, suppliers, quotes, other) {
+        shortage.soonest is some(named)
+          and (named.days, named.cost, named.supplier) <= (other.days, other.cost, other.supplier)
+      }
+    }
+}
+
+spec fn is_basket(
+  parts: [Part],
+  suppliers: [Supplier],
+  quotes: [Quote],
+  need: Days?,
+  purchases: [Purchase],
+) -> Bool {
   purchases.size == parts.size
-    and every at in 0..parts.size { is_offered(parts[at], quotes, purchases[at]) }
+    and every at in 0..parts.size { is_usable(parts[at], suppliers, quotes, need, purchases[at]) }
 }
 
 spec fn buys_from(purchases: [Purchase], supplier: Int) -> Bool {
@@ -84,11 +122,13 @@ pub proof fn winner_is_unique(
   parts: [Part],
   suppliers: [Supplier],
   quotes: [Quote],
+  need: Days?,
   waiting: Waiting,
   one: [Purchase],
   other: [Purchase],
 ) {
-  require is_basket(parts, quotes, one), is_basket(parts, quotes, other)
+  require is_basket(parts, suppliers, quotes, need, one),
+    is_basket(parts, suppliers, quotes, need, other)
   require wins_over(suppliers, waiting, one, other), wins_over(suppliers, waiting, other, one)
   claim one == other
 

@@ -21,26 +21,52 @@ pub data Basket {
   total: Int,
 }
 
-pub type Choice = basket(Basket) | missing(List<Part>)
+// A part with no usable offer. If it has any offer at all, `soonest` is the one to ring about.
+pub data Shortage { part: Part, soonest: Purchase? }
 
-// `quotes` has each supplier's counted quote, or an empty one if it has none.
-pub fn choose(parts: [Part], suppliers: [Supplier], quotes: [Quote], waiting: Waiting) -> Choice {
+pub type Choice = basket(Basket) | short(List<Shortage>)
+
+// `quotes` has each supplier's counted quote, or an empty one if it has none. `need` is the limit
+// for the parts that have none of their own.
+pub fn choose(
+  parts: [Part],
+  suppliers: [Supplier],
+  quotes: [Quote],
+  need: Days?,
+  waiting: Waiting,
+) -> Choice {
   require parts.size <= max_parts, quotes.size == suppliers.size <= max_suppliers
 
-  // P1: there's a basket exactly when every part has a price, and otherwise the unpriced parts.
-  claim (result is :basket(_)) == every part in parts { is_priced(part, quotes) }
-  claim if result is :missing(missing) {
-    missing == parts.filter(part => not is_priced(part, quotes))
+  // P1: there's a basket exactly when every part has a usable offer. Otherwise there are the parts
+  // that have none, each with its soonest offer.
+  claim (result is :basket(_)) == every part in parts { can_buy(part, suppliers, quotes, need) }
+  claim if result is :short(shortages) {
+    shortages.map(shortage => shortage.part)
+      == parts.filter(part => not can_buy(part, suppliers, quotes, need))
   }
 
-  // P2: it's a basket of quoted prices, it's billed correctly, and it wins over every basket.
+  claim if result is :short(shortages) {
+    every shortage in shortages { names_soonest(suppliers, quotes, shortage) }
+  }
+
+  // P2: it's a basket of usable offers, it's billed correctly, and it wins over every basket.
   claim if result is :basket(basket) {
-    is_basket(parts, quotes, basket.purchases) and is_billed(suppliers, waiting, basket)
+    is_basket(parts, suppliers, quotes, need, basket.purchases)
+      and is_billed(suppliers, waiting, basket)
   }
 
   claim if result is :basket(basket) {
     every rival: List<Purchase> {
-      if is_basket(parts, quotes, rival) { wins_over(suppliers, waiting, basket.purchases, rival) }
+      if is_basket(parts, suppliers, quotes, need, rival) {
+        wins_over(suppliers, waiting, basket.purchases, rival)
+      }
+    }
+  }
+
+  // Nobody is sold a part that arrives after it's needed.
+  claim if result is :basket(basket) {
+    every at, part in parts {
+      if (part.need else need) is some(limit) { basket.purchases[at].days <= limit }
     }
   }
 
@@ -56,12 +82,14 @@ pub fn choose(parts: [Part], suppliers: [Supplier], quotes: [Quote], waiting: Wa
   claim terminates
   claim never panics except ["deep recursion"]
 
-  unpriced = parts.filter(part => quotes.all(quote => not quote.prices.has(part.id)))
-  if not unpriced.is_empty() { return :missing(unpriced) }
+  short = parts.filter(part => usable_offers(part, suppliers, quotes, need).is_empty())
+  if not short.is_empty() {
+    return :short(short.map(part => shortage_of(part, suppliers, quotes)))
+  }
 
-  offers = parts.map(part => offers_for(part, suppliers, quotes))
+  offers = parts.map(part => usable_offers(part, suppliers, quotes, need))
   best = search(suppliers, waiting, calendar_of(offers), parts.size, [])
-  :basket(best else panic("every part has a price"))
+  :basket(best else panic("every part has a usable offer"))
 }
 
 fn offers_for(part: Part, suppliers: [Supplier], quotes: [Quote]) -> List<Purchase> {
@@ -73,6 +101,22 @@ fn offers_for(part: Part, suppliers: [Supplier], quotes: [Quote]) -> List<Purcha
   }
 
   offers
+}
+
+fn usable_offers(
+  part: Part,
+  suppliers: [Supplier],
+  quotes: [Quote],
+  need: Days?,
+) -> List<Purchase> {
+  offers = offers_for(part, suppliers, quotes)
+  limit = (part.need else need) else return offers
+  offers.filter(offer => offer.days <= limit)
+}
+
+fn shortage_of(part: Part, suppliers: [Supplier], quotes: [Quote]) -> Shortage {
+  offers = offers_for(part, suppliers, quotes)
+  Shortage { part, soonest: offers.min_by(offer => (offer.days, offer.cost, offer.supplier)) }
 }
 
 // `in_set` says which of the first suppliers are in the set. This tries each of the rest both in

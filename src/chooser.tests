@@ -14,7 +14,7 @@ fn choose_among(quantities: [order.Quantity], offers: [(Cents, List<Cents?>)]) -
     quote
   })
 
-  choose(parts, suppliers, quotes, Waiting {})
+  choose(parts, suppliers, quotes, none, Waiting {})
 }
 
 // A basket whose parts all come at once.
@@ -27,6 +27,8 @@ fn basket(purchases: [(Size, Cost)], deliveries: [Size], total: Int) -> Choice {
     total,
   })
 }
+
+fn missing(parts: [Part]) -> Choice { :short(parts.map(part => Shortage { part, soonest: none })) }
 
 test "a second delivery fee can outweigh a cheaper part" {
   expect choose_among([1, 1], [(500, [10000, 5000]), (900, [none, 4500])])
@@ -53,8 +55,20 @@ test "a price of zero is a price" {
 
 test "only the parts that nobody priced are missing" {
   expect choose_among([1, 2, 3], [(0, [none, 4, none])])
-    == :missing([Part { id: "p0", quantity: 1 }, Part { id: "p2", quantity: 3 }])
-  expect choose_among([1], []) == :missing([Part { id: "p0", quantity: 1 }])
+    == missing([Part { id: "p0", quantity: 1 }, Part { id: "p2", quantity: 3 }])
+  expect choose_among([1], []) == missing([Part { id: "p0", quantity: 1 }])
+}
+
+test "a slow part names its soonest offer, then the cheapest, then the preferred, whatever the fees" {
+  part = Part { id: "hood", quantity: 2, need: 0 }
+  offers: List<(Cents, Days, Cents)> = [(0, 2, 1), (0, 1, 9), (900, 1, 8), (0, 1, 8)]
+  suppliers = offers.map(((fee, days, _)) => Supplier { name: "s", fee, days })
+  quotes = offers.map(((_, _, cents)) => {
+    Quote { prices: Map.of_pairs([("hood", order.Price { cents })]) }
+  })
+
+  expect choose([part], suppliers, quotes, none, Waiting {})
+    == :short([Shortage { part, soonest: Purchase { supplier: 2, cost: 16, days: 1 } }])
 }
 
 // Amounts are tiny, so that ties are common.
@@ -62,7 +76,12 @@ test "the choice is the one found by listing every basket" (seed: Int) {
   var rng = random.new(seed)
   most_days: Days = each(0, 3, 365)
   for _ in 0..20 {
-    parts = List.filled_by(1 + rng.below(4), at => Part { id: "p{at}", quantity: 1 + rng.below(2) })
+    parts = List.filled_by(1 + rng.below(4), at => Part {
+      id: "p{at}",
+      quantity: 1 + rng.below(2),
+      need: maybe_days(edit rng, most_days),
+    })
+
     suppliers = List.filled_by(rng.below(6), at => {
       Supplier { name: "s{at}", fee: rng.below(4), days: rng.below(most_days + 1) }
     })
@@ -77,8 +96,9 @@ test "the choice is the one found by listing every basket" (seed: Int) {
       quote
     })
 
+    need = maybe_days(edit rng, most_days)
     waiting = Waiting { per_day: rng.below(3), free_days: rng.below(most_days + 1) }
-    expect choose(parts, suppliers, quotes, waiting)
-      == choose_by_listing(parts, suppliers, quotes, waiting)
+    expect choose(parts, suppliers, quotes, need, waiting)
+      == choose_by_listing(parts, suppliers, quotes, need, waiting)
   }
 }

@@ -32,21 +32,21 @@ fn main() -> u8 {
   }
 
   // The chooser gets that order, all of each quoted supplier's prices, and nobody else's.
-  claim before chooser.choose(parts, suppliers, quotes, _) {
+  claim before chooser.choose(parts, suppliers, quotes, _, _) {
     any gathering.gather(_, ordered, asked) returned gathered {
       parts == ordered and suppliers == asked and are_counted(gathered, quotes)
     }
   }
 
   // It gets the file's settings too.
-  claim before chooser.choose(_, _, _, waiting) {
-    last scenario.parse returned read and waiting == read.waiting
+  claim before chooser.choose(_, _, _, need, waiting) {
+    last scenario.parse returned read and need == read.need and waiting == read.waiting
   }
 
   // What's printed is the report on those outcomes and that choice, and the exit code agrees.
   claim before report.render(parts, suppliers, reported, shown) {
     (any gathering.gather(_, _, _) returned gathered { identical(reported, gathered) })
-      and any chooser.choose(ordered, asked, _, _) returned chosen {
+      and any chooser.choose(ordered, asked, _, _, _) returned chosen {
         parts == ordered and suppliers == asked and shown == chosen
       }
   }
@@ -78,7 +78,7 @@ fn main() -> u8 {
   }
 
   quotes = outcomes.map(outcome => outcome.counted_quote())
-  choice = chooser.choose(given.parts, given.suppliers, quotes, given.waiting)
+  choice = chooser.choose(given.parts, given.suppliers, quotes, given.need, given.waiting)
   Stdout.write(report.render(given.parts, given.suppliers, outcomes, choice))
 
   // Flushing here keeps lost output from passing for a complete answer, whichever code is due.

@@ -334,6 +334,67 @@ test "a waiting cost without its free days is malformed" with scenarios {
   )
 }
 
+test "a part's own limit replaces the setting, tighter or looser" with scenarios {
+  expect_answer(
+    """
+      deadline 2000
+      need 3
+      part hood 1
+      part rail 1 need 1
+      part emblem 1 need 10
+      supplier acme 100
+      supplier bolt 200
+      reply acme 0 quote hood=8000@4 rail=3000@2 emblem=500@10
+      reply bolt 0 quote hood=9000@3 rail=4000@1 emblem=900
+      """,
+    took: 0ms,
+    exit_code: 0,
+    """
+      supplier acme quoted 1
+      supplier bolt quoted 1
+      buy hood 1 bolt 9000
+      buy rail 1 bolt 4000
+      buy emblem 1 acme 500
+      delivery acme 100
+      delivery bolt 200
+      arrives hood 3
+      arrives rail 1
+      arrives emblem 10
+      ready 10 0
+      total 13800
+      """,
+  )
+}
+
+test "slow and missing parts come in one group, and a late quote isn't offered" with scenarios {
+  expect_answer(
+    """
+      deadline 600
+      need 2
+      part door 2
+      part emblem 1
+      part clip 1
+      part lamp 1
+      supplier acme 0 days 5
+      supplier bolt 900 days 5
+      supplier cole 0
+      reply acme 0 quote door=1000 clip=5@2 lamp=700@3
+      reply bolt 0 quote door=900 lamp=100
+      reply cole 1500 quote door=1 emblem=1 lamp=1
+      """,
+    took: 600ms,
+    exit_code: 3,
+    """
+      supplier acme quoted 1
+      supplier bolt quoted 1
+      supplier cole late 1
+      slow door bolt 5 1800
+      missing emblem
+      slow lamp acme 3 700
+      """,
+  )
+}
+
 test "a lead time of over a year is malformed" with scenarios {
   expect_refusal(
     "s.txt",
@@ -370,6 +431,7 @@ data Sketch {
   parts: List<Part>,
   suppliers: List<Supplier>,
   replies: List<List<Reply>>,
+  need: Days?,
   waiting: Waiting,
 }
 
@@ -383,7 +445,12 @@ fn random_sketch(seed: Int, most_days: Days) -> Sketch {
     tries: 1 + rng.below(5),
   }
 
-  parts = List.filled_by(1 + rng.below(5), at => Part { id: "p{at}", quantity: 1 + rng.below(3) })
+  parts = List.filled_by(1 + rng.below(5), at => Part {
+    id: "p{at}",
+    quantity: 1 + rng.below(3),
+    need: maybe_days(edit rng, most_days),
+  })
+
   suppliers = List.filled_by(rng.below(13), at => {
     Supplier { name: "s{at}", fee: rng.below(5), days: rng.below(most_days + 1) }
   })
@@ -403,17 +470,21 @@ fn random_sketch(seed: Int, most_days: Days) -> Sketch {
   }))
 
   waiting = Waiting { per_day: rng.below(3), free_days: rng.below(most_days + 1) }
-  Sketch { policy, parts, suppliers, replies, waiting }
+  Sketch { policy, parts, suppliers, replies, need: maybe_days(edit rng, most_days), waiting }
 }
 
 fn Sketch.file(self) -> Text {
   var text = "deadline {@policy.deadline.ms()}\nslots {@policy.slots}\ntries {@policy.tries}\n"
   if @policy.timeout is some(timeout) { text.add("timeout {timeout.ms()}\n") }
+  if @need is some(days) { text.add("need {days}\n") }
   if @waiting != Waiting {} {
     text.add("waiting {@waiting.per_day} {@waiting.free_days}\n")
   }
 
-  for part in @parts { text.add("part {part.id} {part.quantity}\n") }
+  for part in @parts {
+    text.add("part {part.id} {part.quantity}{days_after(" need ", part.need)}\n")
+  }
+
   for at, supplier in @suppliers {
     usual = if supplier.days > 0 { " days {supplier.days}" } else { "" }
     text.add("supplier s{at} {supplier.fee}{usual}\n")
@@ -454,7 +525,7 @@ fn Sketch.expected(self) -> (CommandResult, Duration) {
     quotes.push(counted)
   }
 
-  match choose_by_listing(@parts, @suppliers, quotes, @waiting) {
+  match choose_by_listing(@parts, @suppliers, quotes, @need, @waiting) {
     :basket(basket) => {
       for at, bought in basket.purchases {
         stdout.add("buy p{at} {@parts[at].quantity} s{bought.supplier} {bought.cost}\n")
@@ -468,8 +539,14 @@ fn Sketch.expected(self) -> (CommandResult, Duration) {
       if basket.ready != 0 { stdout.add("ready {basket.ready} {basket.waiting_cost}\n") }
       (CommandResult { stdout: "{stdout}total {basket.total}\n" }, took)
     }
-    :missing(parts) => {
-      for part in parts { stdout.add("missing {part.id}\n") }
+    :short(shortages) => {
+      for shortage in shortages {
+        stdout.add(match shortage.soonest {
+          none => "missing {shortage.part.id}\n"
+          some(offer) => "slow {shortage.part.id} s{offer.supplier} {offer.days} {offer.cost}\n"
+        })
+      }
+
       (CommandResult { exit_code: 3, stdout }, took)
     }
   }

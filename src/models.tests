@@ -1,6 +1,6 @@
 // Slow, plain versions of gathering and choosing, which the tests compare the program with.
 import random
-import ./chooser { Basket, Choice, Purchase }
+import ./chooser { Basket, Choice, Purchase, Shortage }
 import ./gathering { Outcome, Policy, Status }
 import ./order { Days, Part, Quote, Supplier, Waiting }
 import ./playback { Reply }
@@ -48,9 +48,10 @@ pub fn choose_by_listing(
   parts: [Part],
   suppliers: [Supplier],
   quotes: [Quote],
+  need: Days?,
   waiting: Waiting,
 ) -> Choice {
-  var listed: List<List<Purchase>> = [[]], missing = List<Part>()
+  var listed: List<List<Purchase>> = [[]], shortages = List<Shortage>()
   for part in parts {
     var offers = List<Purchase>()
     for supplier, quote in quotes {
@@ -59,8 +60,15 @@ pub fn choose_by_listing(
       offers.push(Purchase { supplier, cost: part.quantity * price.cents, days })
     }
 
-    if offers.is_empty() { missing.push(part) }
-    listed = listed.flat_map(start => offers.map(offer => start + [offer]))
+    limit = if part.need is none { need } else { part.need }
+    usable = offers.filter(offer => not (limit is some(days) and offer.days > days))
+    if usable.is_empty() {
+      // The sorts are stable, so the last one counts most.
+      ranked = offers.sorted_by(offer => offer.cost).sorted_by(offer => offer.days)
+      shortages.push(Shortage { part, soonest: ranked.first() })
+    }
+
+    listed = listed.flat_map(start => usable.map(offer => start + [offer]))
   }
 
   baskets = listed.map(purchases => bill(suppliers, waiting, purchases))
@@ -68,7 +76,7 @@ pub fn choose_by_listing(
     (basket.total, basket.ready, basket.purchases.map(bought => bought.supplier))
   })
 
-  :basket(best else return :missing(missing))
+  :basket(best else return :short(shortages))
 }
 
 fn bill(suppliers: [Supplier], waiting: Waiting, purchases: [Purchase]) -> Basket {

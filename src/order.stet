@@ -11,7 +11,8 @@ pub type Cents = Int where 0 <= it <= 100_000_000
 
 pub type Days = Int where 0 <= it <= max_days
 
-pub data Part { id: Text, quantity: Quantity }
+// `need` is the part's own limit in days, if that replaces the whole order's.
+pub data Part { id: Text, quantity: Quantity, need: Days? = none }
 
 // Suppliers are always listed with the preferred ones first. `days` is the usual lead time.
 pub data Supplier { name: Text, fee: Cents, days: Days = 0 }

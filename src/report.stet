@@ -1,11 +1,16 @@
 // Writes the program's output.
-import ./chooser { Basket, Choice }
+import ./chooser { Basket, Choice, Shortage }
 import ./gathering { Outcome, Status }
 import ./order { Part, Supplier }
 
 pub fn render(parts: [Part], suppliers: [Supplier], outcomes: [Outcome], choice: Choice) -> Text {
   proved require outcomes.size == suppliers.size
   proved require if choice is :basket(basket) { is_for(parts, suppliers, basket) }
+  proved require if choice is :short(shortages) {
+    every shortage in shortages {
+      if shortage.soonest is some(offer) { offer.supplier < suppliers.size }
+    }
+  }
 
   var text = ""
   for at, outcome in outcomes {
@@ -14,7 +19,7 @@ pub fn render(parts: [Part], suppliers: [Supplier], outcomes: [Outcome], choice:
 
   match choice {
     :basket(basket) => text.add(basket_lines(parts, suppliers, basket))
-    :missing(unpriced) => for part in unpriced { text.add("missing {part.id}\n") }
+    :short(shortages) => for shortage in shortages { text.add(shortage_line(suppliers, shortage)) }
   }
 
   text
@@ -55,4 +60,11 @@ fn basket_lines(parts: [Part], suppliers: [Supplier], basket: Basket) -> Text {
   if basket.ready > 0 { text.add("ready {basket.ready} {basket.waiting_cost}\n") }
   text.add("total {basket.total}\n")
   text
+}
+
+fn shortage_line(suppliers: [Supplier], shortage: Shortage) -> Text {
+  proved require if shortage.soonest is some(offer) { offer.supplier < suppliers.size }
+
+  offer = shortage.soonest else return "missing {shortage.part.id}\n"
+  "slow {shortage.part.id} {suppliers[offer.supplier].name} {offer.days} {offer.cost}\n"
 }

@@ -12,6 +12,7 @@ pub data Scenario {
   policy: Policy,
   parts: List<Part>,
   suppliers: List<Supplier>,
+  need: Days?,
   waiting: Waiting,
   script: Script,
 }
@@ -96,6 +97,7 @@ type Draft {
   timeout: Duration? = none,
   slots: Slots? = none,
   tries: Tries? = none,
+  need: Days? = none,
   waiting: Waiting? = none,
   parts: Map<Text, Part> = Map(),
   suppliers: Map<Text, Supplier> = Map(),
@@ -114,10 +116,12 @@ fn Draft.add_line(edit self, line: [u8]) fails Problem {
     ["timeout", ms] => set_once(edit @timeout, parse_time(ms, at_least: 1))
     ["slots", n] => set_once(edit @slots, Slots.of(parse_number(n)) else fail :bad_number)
     ["tries", n] => set_once(edit @tries, Tries.of(parse_number(n)) else fail :bad_number)
+    ["need", days] => set_once(edit @need, parse_days(days))
     ["waiting", cents, free] => {
       set_once(edit @waiting, Waiting { per_day: parse_cents(cents), free_days: parse_days(free) })
     }
-    ["part", id, quantity] => @add_part(id, quantity)
+    ["part", id, quantity] => @add_part(id, quantity, need: none)
+    ["part", id, quantity, "need", days] => @add_part(id, quantity, parse_days(days))
     ["supplier", name, fee] => @add_supplier(name, fee, days: 0)
     ["supplier", name, fee, "days", days] => @add_supplier(name, fee, parse_days(days))
     ["reply", name, ..] => @add_reply(name, words[2..])
@@ -125,14 +129,18 @@ fn Draft.add_line(edit self, line: [u8]) fails Problem {
   }
 }
 
-fn Draft.add_part(edit self, id: Str, quantity: Str) fails Problem {
+fn Draft.add_part(edit self, id: Str, quantity: Str, need: Days?) fails Problem {
   // A repeat is refused, and never replaces the first.
   claim if (old @parts).has(id) { fails }
 
   if not is_name(id) { fail :bad_name }
   if @parts.has(id) { fail :repeated_part }
   if @parts.size == max_parts { fail :too_many_parts }
-  @parts[id] = Part { id, quantity: Quantity.of(parse_number(quantity)) else fail :bad_number }
+  @parts[id] = Part {
+    id,
+    quantity: Quantity.of(parse_number(quantity)) else fail :bad_number,
+    need,
+  }
 }
 
 fn Draft.add_supplier(edit self, name: Str, fee: Str, days: Days) fails Problem {
@@ -176,6 +184,7 @@ fn Draft.finish(take self) -> Scenario fails Problem {
     policy: Policy { deadline, timeout: @timeout, slots: @slots else 12, tries: @tries else 1 },
     parts: @parts.values(),
     suppliers: @suppliers.values(),
+    need: @need,
     waiting: @waiting else Waiting {},
     script: @script,
   }

@@ -15,12 +15,13 @@ test "every kind of line is read, in any order" {
     part hood-2 1000
     reply zed 0 fail
     supplier Zed 100000000
-    part Lamp 1
+    part Lamp 1 need 0
     reply zed 600000 quote Lamp=0 hood-2=100000000
     timeout 1
     reply Zed silent
     reply Zed 5 quote
     slots 3
+    need 365
     waiting 100000000 365
     deadline 600000
     """)
@@ -34,8 +35,9 @@ test "every kind of line is read, in any order" {
   script.add("Zed", :quote(5ms, Quote {}))
   expect scenario == Scenario {
     policy: Policy { deadline: 10m, timeout: 1ms, slots: 3, tries: 10 },
-    parts: [Part { id: "hood-2", quantity: 1000 }, Part { id: "Lamp", quantity: 1 }],
+    parts: [Part { id: "hood-2", quantity: 1000 }, Part { id: "Lamp", quantity: 1, need: 0 }],
     suppliers: [Supplier { name: "zed", fee: 7 }, Supplier { name: "Zed", fee: 100_000_000 }],
+    need: 365,
     waiting: Waiting { per_day: 100_000_000, free_days: 365 },
     script,
   }
@@ -55,6 +57,7 @@ test "a supplier and a price may each have a lead time" {
 
 test "settings have defaults" {
   expect parse(start).policy == Policy { deadline: 500ms, timeout: none, slots: 12, tries: 1 }
+  expect parse(start).need is none
   expect parse(start).waiting.cost(365) == 0
 }
 
@@ -83,62 +86,72 @@ test problem_in {
 }
 
 test problem_with {
-  "deadline 500"                         => :repeated_setting
-  "timeout 1\ntimeout 1"                 => :repeated_setting
-  "slots 12\nslots 12"                   => :repeated_setting
-  "tries 1\ntries 1"                     => :repeated_setting
-  "waiting 0 0\nwaiting 0 0"             => :repeated_setting
-  "part hood 2"                          => :repeated_part
-  "supplier acme 1"                      => :repeated_supplier
-  "reply acme 0 quote hood=1 hood=1"     => :repeated_price
-  "reply acme 0 quote hood=1@1 hood=2@2" => :repeated_price
-  "supplier acme 1 days 1"               => :repeated_supplier
-  "timeout 0"                            => :bad_number
-  "timeout 600001"                       => :bad_number
-  "slots 0"                              => :bad_number
-  "slots 13"                             => :bad_number
-  "tries 0"                              => :bad_number
-  "tries 11"                             => :bad_number
-  "tries +1"                             => :bad_number
-  "tries 1\r"                            => :bad_number
-  "tries 1\r\r\n"                        => :bad_number
-  "tries 18446744073709551617"           => :bad_number
-  "waiting 100000001 0"                  => :bad_number
-  "waiting 0 366"                        => :bad_number
-  "part lamp 0"                          => :bad_number
-  "part lamp 1001"                       => :bad_number
-  "supplier bolt -0"                     => :bad_number
-  "supplier bolt 100000001"              => :bad_number
-  "reply acme 600001 fail"               => :bad_number
-  "reply acme 600001 quote"              => :bad_number
-  "reply acme 0 quote hood=100000001"    => :bad_number
-  "reply acme 0 quote hood="             => :bad_number
-  "reply acme 0 quote hood=1=1"          => :bad_number
-  "reply acme 0 quote hood=5@"           => :bad_number
-  "reply acme 0 quote hood=@1"           => :bad_number
-  "reply acme 0 quote hood=5@1@2"        => :bad_number
-  "reply acme 0 quote hood=5@-1"         => :bad_number
-  "reply acme 0 quote hood=5@366"        => :bad_number
-  "supplier bolt 0 days 366"             => :bad_number
-  "reply acme 0 quote hood@1"            => :bad_price
-  "reply acme 0 quote hood"              => :bad_price
-  "reply acme 0 quote =1"                => :unknown_part
-  "reply acme 0 quote Hood=1"            => :unknown_part
-  "part a_b 1"                           => :bad_name
-  "supplier é 1"                         => :bad_name
-  "tries\t1"                             => :unknown_line
-  "Tries 1"                              => :unknown_line
-  "tries 1 1"                            => :unknown_line
-  "waiting 1"                            => :unknown_line
-  "waiting 1 1 1"                        => :unknown_line
-  "part lamp"                            => :unknown_line
-  "supplier bolt 0 days"                 => :unknown_line
-  "supplier bolt 0 days 1 1"             => :unknown_line
-  "supplier bolt 0 need 1"               => :unknown_line
-  "reply acme"                           => :unknown_line
-  "reply acme fail"                      => :unknown_line
-  "reply acme 0 silent"                  => :unknown_line
-  "reply acme 0 fail hood=1"             => :unknown_line
+  "deadline 500"                               => :repeated_setting
+  "timeout 1\ntimeout 1"                       => :repeated_setting
+  "slots 12\nslots 12"                         => :repeated_setting
+  "tries 1\ntries 1"                           => :repeated_setting
+  "waiting 0 0\nwaiting 0 0"                   => :repeated_setting
+  "need 0\nneed 0"                             => :repeated_setting
+  "part hood 1 need 1"                         => :repeated_part
+  "part hood 2"                                => :repeated_part
+  "supplier acme 1"                            => :repeated_supplier
+  "reply acme 0 quote hood=1 hood=1"           => :repeated_price
+  "reply acme 0 quote hood=1@1 hood=2@2"       => :repeated_price
+  "supplier acme 1 days 1"                     => :repeated_supplier
+  "timeout 0"                                  => :bad_number
+  "timeout 600001"                             => :bad_number
+  "slots 0"                                    => :bad_number
+  "slots 13"                                   => :bad_number
+  "tries 0"                                    => :bad_number
+  "tries 11"                                   => :bad_number
+  "tries +1"                                   => :bad_number
+  "tries 1\r"                                  => :bad_number
+  "tries 1\r\r\n"                              => :bad_number
+  "tries 18446744073709551617"                 => :bad_number
+  "waiting 100000001 0"                        => :bad_number
+  "waiting 0 366"                              => :bad_number
+  "need 366"                                   => :bad_number
+  "part lamp 1 need 366"                       => :bad_number
+  "part lamp 0"                                => :bad_number
+  "part lamp 1001"                             => :bad_number
+  "supplier bolt -0"                           => :bad_number
+  "supplier bolt 100000001"                    => :bad_number
+  "reply acme 600001 fail"                     => :bad_number
+  "reply acme 600001 quote"                    => :bad_number
+  "reply acme 0 quote hood=100000001"          => :bad_number
+  "reply acme 0 quote hood="                   => :bad_number
+  "reply acme 0 quote hood=1=1"                => :bad_number
+  "reply acme 0 quote hood=5@"                 => :bad_number
+  "reply acme 0 quote hood=@1"                 => :bad_number
+  "reply acme 0 quote hood=5@1@2"              => :bad_number
+  "reply acme 0 quote hood=5@-1"               => :bad_number
+  "reply acme 0 quote hood=5@366"              => :bad_number
+  "supplier bolt 0 days 366"                   => :bad_number
+  "reply acme 0 quote hood@1"                  => :bad_price
+  "reply acme 0 quote hood"                    => :bad_price
+  "reply acme 0 quote =1"                      => :unknown_part
+  "reply acme 0 quote Hood=1"                  => :unknown_part
+  "part a_b 1"                                 => :bad_name
+  "supplier é 1"                               => :bad_name
+  "tries\t1"                                   => :unknown_line
+  "Tries 1"                                    => :unknown_line
+  "tries 1 1"                                  => :unknown_line
+  "waiting 1"                                  => :unknown_line
+  "waiting 1 1 1"                              => :unknown_line
+  "need"                                       => :unknown_line
+  "need 1 1"                                   => :unknown_line
+  "part lamp 1 need"                           => :unknown_line
+  "part lamp 1 need 1 1"                       => :unknown_line
+  "part lamp 1 days 1"                         => :unknown_line
+  "part lamp"                                  => :unknown_line
+  "supplier bolt 0 days"                       => :unknown_line
+  "supplier bolt 0 days 1 1"                   => :unknown_line
+  "supplier bolt 0 need 1"                     => :unknown_line
+  "reply acme"                                 => :unknown_line
+  "reply acme fail"                            => :unknown_line
+  "reply acme 0 silent"                        => :unknown_line
+  "reply acme 0 fail hood=1"                   => :unknown_line
+  "part need 1 need 1\nsupplier days 0 days 0" => none
   "part acme 1\nsupplier silent 0\nreply silent silent" => none
 }
 
