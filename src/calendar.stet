@@ -5,11 +5,15 @@ part of chooser
 // `part` is a position in the list of parts.
 data Arrival { part: Size, offer: Purchase }
 
-// Takes each part's offers, and returns each day's.
-fn calendar_of(offers: [List<Purchase>]) -> List<List<Arrival>> {
+// Takes each part's offers, and returns each day's. Day 0 is empty, since the search adds those.
+fn calendar_of(offers: [Offers]) -> List<List<Arrival>> {
   var calendar = List<List<Arrival>>.filled(max_days + 1, [])
   for part, listed in offers {
-    for offer in listed { calendar[offer.days].push(Arrival { part, offer }) }
+    for offered in listed {
+      if offered is some(offer) and offer.days > 0 {
+        calendar[offer.days].push(Arrival { part, offer })
+      }
+    }
   }
 
   calendar
@@ -39,13 +43,14 @@ fn Cart.consider(edit self, part: Size, offer: Purchase) {
 data Plan { cheapest: List<Purchase?>, subtotal: Int }
 
 // Returns the earliest of the set's cheapest plans, or none if it can't supply every part.
+// `cart` starts with its offers that have no lead time.
 fn best_plan(
   waiting: Waiting,
   calendar: [List<Arrival>],
-  part_count: Size,
   in_set: [Bool],
+  take cart: Cart,
 ) -> Plan? {
-  var cart = Cart(part_count), best: Plan? = none
+  var best: Plan? = none
   for day, arrivals in calendar {
     for arrival in arrivals {
       if in_set[arrival.offer.supplier] { cart.consider(arrival.part, arrival.offer) }

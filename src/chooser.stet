@@ -13,6 +13,9 @@ pub type Cost = Int where 0 <= it <= 100_000_000_000
 // Where one part is bought, and its lead time. `supplier` is a position in the list of suppliers.
 pub data Purchase { supplier: Size, cost: Cost, days: Days }
 
+// One part's offer from each supplier, in order.
+type Offers = List<Purchase?>
+
 pub data Basket {
   purchases: List<Purchase>,  // one for each part, in order
   deliveries: List<Size>,     // the positions of the suppliers that are used, in order
@@ -82,63 +85,73 @@ pub fn choose(
   claim terminates
   claim never panics except ["deep recursion"]
 
-  short = parts.filter(part => usable_offers(part, suppliers, quotes, need).is_empty())
+  short =
+    parts.filter(part => usable_offers(part, suppliers, quotes, need).all(offer => offer is none))
   if not short.is_empty() {
     return :short(short.map(part => shortage_of(part, suppliers, quotes)))
   }
 
   offers = parts.map(part => usable_offers(part, suppliers, quotes, need))
-  best = search(suppliers, waiting, calendar_of(offers), parts.size, [])
+  best = search(suppliers, waiting, offers, calendar_of(offers), [], Cart(parts.size))
   :basket(best else panic("every part has a usable offer"))
 }
 
-fn offers_for(part: Part, suppliers: [Supplier], quotes: [Quote]) -> List<Purchase> {
-  var offers = List<Purchase>()
-  for supplier, quote in quotes {
-    price = quote.prices.get(part.id) else continue
-    days = price.days else suppliers[supplier].days
-    offers.push(Purchase { supplier, cost: part.quantity * price.cents, days })
-  }
+fn offers_for(part: Part, suppliers: [Supplier], quotes: [Quote]) -> Offers {
+  proved require quotes.size == suppliers.size
 
-  offers
+  List<Purchase?>.filled_by(suppliers.size, supplier => {
+    price = try quotes[supplier].prices.get(part.id)
+    days = price.days else suppliers[supplier].days
+    Purchase { supplier, cost: part.quantity * price.cents, days }
+  })
 }
 
-fn usable_offers(
-  part: Part,
-  suppliers: [Supplier],
-  quotes: [Quote],
-  need: Days?,
-) -> List<Purchase> {
+fn usable_offers(part: Part, suppliers: [Supplier], quotes: [Quote], need: Days?) -> Offers {
+  proved require quotes.size == suppliers.size
+
   offers = offers_for(part, suppliers, quotes)
   limit = (part.need else need) else return offers
-  offers.filter(offer => offer.days <= limit)
+  offers.map(offered => if offered is some(offer) and offer.days <= limit { offered } else { none })
 }
 
 fn shortage_of(part: Part, suppliers: [Supplier], quotes: [Quote]) -> Shortage {
-  offers = offers_for(part, suppliers, quotes)
+  proved require quotes.size == suppliers.size
+
+  offers = offers_for(part, suppliers, quotes).filter_map(offered => offered)
   Shortage { part, soonest: offers.min_by(offer => (offer.days, offer.cost, offer.supplier)) }
 }
 
 // `in_set` says which of the first suppliers are in the set. This tries each of the rest both in
-// and out of it, and returns the best basket.
+// and out of it, and returns the best basket. `cart` has the set's best offers with no lead time.
+// Those are added on the way down, so that sets share that work.
 fn search(
   suppliers: [Supplier],
   waiting: Waiting,
+  offers: [Offers],
   calendar: [List<Arrival>],
-  part_count: Size,
   in_set: [Bool],
+  take cart: Cart,
 ) -> Basket? {
-  require part_count <= max_parts, in_set.size <= suppliers.size <= max_suppliers
+  require offers.size <= max_parts, in_set.size <= suppliers.size <= max_suppliers
   decreases suppliers.size - in_set.size
 
   if in_set.size == suppliers.size {
-    plan = try best_plan(waiting, calendar, part_count, in_set)
+    plan = try best_plan(waiting, calendar, in_set, cart)
     return complete_basket(suppliers, waiting, plan.cheapest)
   }
 
-  with_next = search(suppliers, waiting, calendar, part_count, in_set + [true])
-  without_next = search(suppliers, waiting, calendar, part_count, in_set + [false])
+  improved = add_same_day_offers(offers, in_set.size, copy cart)
+  with_next = search(suppliers, waiting, offers, calendar, in_set + [true], improved)
+  without_next = search(suppliers, waiting, offers, calendar, in_set + [false], cart)
   better_basket(with_next, without_next)
+}
+
+fn add_same_day_offers(offers: [Offers], supplier: Size, take cart: Cart) -> Cart {
+  for part, listed in offers {
+    if listed[supplier] is some(offer) and offer.days == 0 { cart.consider(part, offer) }
+  }
+
+  cart
 }
 
 // Returns none if some part has no offer.

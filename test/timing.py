@@ -61,3 +61,29 @@ check(
     + ["delivery s0 100000000", "total 20000100000000"],
     at_least=1.8, under=30,
 )
+
+
+# Choosing takes under two seconds with every lead time in use. Four suppliers have everything at
+# once, and each day of waiting for the others saves a cent on a part, so most days beat the last.
+def days(supplier, part):
+    return 0 if supplier < 4 else 1 + (supplier * 200 + part) % 365
+
+
+assert {days(s, p) for s in range(12) for p in range(200)} == set(range(366))
+slowest = [max(range(12), key=lambda s: days(s, p)) for p in range(200)]
+costs = [1000 * (400 - days(s, p)) for p, s in enumerate(slowest)]
+check(
+    "lead-times",
+    ["deadline 600000", "waiting 1 0"]
+    + [f"part {id} 1000" for id in ids]
+    + [f"supplier {name} 0" for name in names]
+    + [f"reply s{s} 0 quote " + " ".join(f"p{p}={400 - days(s, p)}@{days(s, p)}" for p in range(200))
+       for s in range(12)],
+    0,
+    [f"supplier {name} quoted 1" for name in names]
+    + [f"buy p{p} 1000 s{s} {costs[p]}" for p, s in enumerate(slowest)]
+    + [f"delivery s{s} 0" for s in sorted(set(slowest))]
+    + [f"arrives p{p} {days(s, p)}" for p, s in enumerate(slowest)]
+    + ["ready 365 365", f"total {sum(costs) + 365}"],
+    at_least=0, under=2,
+)
