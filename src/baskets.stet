@@ -66,6 +66,9 @@ spec fn fees_of(suppliers: [Supplier], purchases: [Purchase]) -> Int {
 
 // R11: the greatest lead time.
 spec fn ready_of(purchases: [Purchase]) -> Int {
+  claim 0 <= result <= 365, every purchase in purchases { purchase.days <= result }
+  claim result == 0 or any purchase in purchases { purchase.days == result }
+
   purchases.map(purchase => purchase.days).max() else 0
 }
 

@@ -7,9 +7,16 @@ data Arrival { part: Size, offer: Purchase }
 
 // Takes each part's offers, and returns each day's. Day 0 is empty, since the search adds those.
 fn calendar_of(offers: [Offers]) -> List<List<Arrival>> {
+  proved require are_in_place(offers)
+  claim is_calendar_of(offers, result)
+
   var calendar = List<List<Arrival>>.filled(max_days + 1, [])
   for part, listed in offers {
-    for offered in listed {
+    invariant is_filled_up_to(offers, calendar, part, 0)
+
+    for supplier, offered in listed {
+      invariant is_filled_up_to(offers, calendar, part, supplier)
+
       if offered is some(offer) and offer.days > 0 {
         calendar[offer.days].push(Arrival { part, offer })
       }
@@ -22,12 +29,18 @@ fn calendar_of(offers: [Offers]) -> List<List<Arrival>> {
 // Each part's cheapest offer so far. The sums are kept as it goes, since adding up 200 parts for
 // each day of each set would take 300 million steps.
 type Cart { cheapest: List<Purchase?>, unfilled: Int, cost: Int }
+  claim @cheapest.size <= max_parts
+  claim @unfilled == @cheapest.count(held => held is none), @cost == cost_of(@cheapest)
 
 fn Cart.new(part_count: Size) -> Cart {
+  require part_count <= max_parts
+
   Cart { cheapest: List<Purchase?>.filled(part_count, none), unfilled: part_count, cost: 0 }
 }
 
 fn Cart.consider(edit self, part: Size, offer: Purchase) {
+  proved require part < @cheapest.size
+
   if @cheapest[part] is some(held) {
     if (held.cost, held.supplier) <= (offer.cost, offer.supplier) { return }
     @cost -= held.cost
@@ -39,27 +52,67 @@ fn Cart.consider(edit self, part: Size, offer: Purchase) {
   @cost += offer.cost
 }
 
-// Each part's cheapest offer by some day. `subtotal` has the wait until then, but no fees.
-data Plan { cheapest: List<Purchase?>, subtotal: Int }
+fn Cart.receive(edit self, arrivals: [Arrival], in_set: [Bool]) {
+  proved require every arrival in arrivals {
+    arrival.part < @cheapest.size and arrival.offer.supplier < in_set.size
+  }
+
+  claim has_received(old @cheapest, arrivals, in_set, @cheapest)
+
+  for at, arrival in arrivals {
+    invariant has_received(old @cheapest, arrivals[..at], in_set, @cheapest)
+
+    if in_set[arrival.offer.supplier] { @consider(arrival.part, arrival.offer) }
+  }
+}
+
+// Each part's cheapest offer by `day`. `subtotal` has the wait until then, but no fees.
+data Plan { cheapest: List<Purchase?>, day: Days, subtotal: Int }
 
 // Returns the earliest of the set's cheapest plans, or none if it can't supply every part.
-// `cart` starts with its offers that have no lead time.
+// `cart` starts with its offers that have no lead time. `offers` is only for the claims.
 fn best_plan(
   waiting: Waiting,
+  offers: [Offers],
   calendar: [List<Arrival>],
   in_set: [Bool],
   take cart: Cart,
 ) -> Plan? {
+  proved require is_calendar_of(offers, calendar), are_cheapest(offers, in_set, 0, cart.cheapest)
+  proved require every listed in offers { listed.size == in_set.size }
+  claim if result is some(plan) { is_plan(waiting, offers, in_set, plan) }
+  claim every rival: List<Purchase> {
+    if is_from_set(offers, in_set, rival) {
+      result is some(plan) and keeps_up_with(waiting, plan, rival)
+    }
+  }
+
   var best: Plan? = none
   for day, arrivals in calendar {
-    for arrival in arrivals {
-      if in_set[arrival.offer.supplier] { cart.consider(arrival.part, arrival.offer) }
+    invariant are_cheapest(offers, in_set, max(day - 1, 0), cart.cheapest)
+    invariant if best is some(plan) { plan.day < day and is_plan(waiting, offers, in_set, plan) }
+    invariant every rival: List<Purchase> {
+      if is_from_set(offers, in_set, rival) and ready_of(rival) < day {
+        best is some(plan) and keeps_up_with(waiting, plan, rival)
+      }
+    }
+
+    cart.receive(arrivals, in_set)
+    prove are_cheapest(offers, in_set, day, cart.cheapest)
+    prove every rival: List<Purchase> {
+      if is_from_set(offers, in_set, rival) and ready_of(rival) == day {
+        cart.unfilled == 0
+          and cart.cost <= rival.sum(purchase => purchase.cost)
+          and every at in 0..rival.size { holds_as_good(cart.cheapest, at, rival[at]) }
+      }
+    } by {
+      costs_compare(cart.cheapest, rival)
     }
 
     if cart.unfilled > 0 { continue }
     subtotal = cart.cost + waiting.cost(day)
     if best is some(earlier) and earlier.subtotal <= subtotal { continue }
-    best = Plan { cheapest: cart.cheapest, subtotal }
+    best = Plan { cheapest: cart.cheapest, day, subtotal }
   }
 
   best

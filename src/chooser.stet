@@ -73,6 +73,11 @@ pub fn choose(
     }
   }
 
+  // No part comes after the basket is said to be ready, and coming early earns no discount.
+  claim if result is :basket(basket) {
+    basket.purchases.all(purchase => purchase.days <= basket.ready) and basket.waiting_cost >= 0
+  }
+
   // Nobody pays for a delivery that brings nothing, or for one delivery twice.
   claim if result is :basket(basket) {
     every at, supplier in basket.deliveries {
@@ -85,13 +90,17 @@ pub fn choose(
   claim terminates
   claim never panics except ["deep recursion"]
 
-  short =
-    parts.filter(part => usable_offers(part, suppliers, quotes, need).all(offer => offer is none))
-  if not short.is_empty() {
-    return :short(short.map(part => shortage_of(part, suppliers, quotes)))
+  shortages = find_shortages(parts, suppliers, quotes, need)
+  if not shortages.is_empty() { return :short(shortages) }
+
+  offers = List.filled_by(parts.size, at => usable_offers(parts[at], suppliers, quotes, need))
+  prove are_in_place(offers)
+  prove every listed in offers { listed.any(offered => offered is not none) }
+  prove every rival: List<Purchase> {
+    is_basket(parts, suppliers, quotes, need, rival) == is_drawn_from(offers, rival)
   }
 
-  offers = parts.map(part => usable_offers(part, suppliers, quotes, need))
+  prove is_drawn_from(offers, any_basket(offers))
   best = search(suppliers, waiting, offers, calendar_of(offers), [], Cart(parts.size))
   :basket(best else panic("every part has a usable offer"))
 }
@@ -109,13 +118,51 @@ fn offers_for(part: Part, suppliers: [Supplier], quotes: [Quote]) -> Offers {
 fn usable_offers(part: Part, suppliers: [Supplier], quotes: [Quote], need: Days?) -> Offers {
   proved require quotes.size == suppliers.size
 
+  claim result.size == suppliers.size
+  claim every supplier, offered in result {
+    if offered is some(offer) {
+      offer.supplier == supplier and is_usable(part, suppliers, quotes, need, offer)
+    }
+  }
+
+  claim every offer: Purchase {
+    if is_usable(part, suppliers, quotes, need, offer) { result[offer.supplier] == offer }
+  }
+
   offers = offers_for(part, suppliers, quotes)
   limit = (part.need else need) else return offers
   offers.map(offered => if offered is some(offer) and offer.days <= limit { offered } else { none })
 }
 
+fn find_shortages(
+  parts: [Part],
+  suppliers: [Supplier],
+  quotes: [Quote],
+  need: Days?,
+) -> List<Shortage> {
+  proved require quotes.size == suppliers.size
+  claim result.is_empty() == every part in parts { can_buy(part, suppliers, quotes, need) }
+  claim result.map(shortage => shortage.part)
+    == parts.filter(part => not can_buy(part, suppliers, quotes, need))
+  claim every shortage in result { names_soonest(suppliers, quotes, shortage) }
+
+  var shortages = List<Shortage>()
+  for at, part in parts {
+    invariant shortages.map(shortage => shortage.part)
+      == parts[..at].filter(done => not can_buy(done, suppliers, quotes, need))
+    invariant every shortage in shortages { names_soonest(suppliers, quotes, shortage) }
+
+    is_short = usable_offers(part, suppliers, quotes, need).all(offered => offered is none)
+    prove is_short != can_buy(part, suppliers, quotes, need)
+    if is_short { shortages.push(shortage_of(part, suppliers, quotes)) }
+  }
+
+  shortages
+}
+
 fn shortage_of(part: Part, suppliers: [Supplier], quotes: [Quote]) -> Shortage {
   proved require quotes.size == suppliers.size
+  claim result.part == part, names_soonest(suppliers, quotes, result)
 
   offers = offers_for(part, suppliers, quotes).filter_map(offered => offered)
   Shortage { part, soonest: offers.min_by(offer => (offer.days, offer.cost, offer.supplier)) }
@@ -133,21 +180,71 @@ fn search(
   take cart: Cart,
 ) -> Basket? {
   require offers.size <= max_parts, in_set.size <= suppliers.size <= max_suppliers
+  proved require are_in_place(offers), every listed in offers { listed.size == suppliers.size }
+  proved require is_calendar_of(offers, calendar), are_cheapest(offers, in_set, 0, cart.cheapest)
+  claim if result is some(basket) {
+    is_drawn_from(offers, basket.purchases) and is_billed(suppliers, waiting, basket)
+  }
+
+  claim every rival: List<Purchase> {
+    if is_drawn_from(offers, rival) and leads_to(in_set, rival) {
+      result is some(basket) and wins_over(suppliers, waiting, basket.purchases, rival)
+    }
+  }
+
   decreases suppliers.size - in_set.size
 
   if in_set.size == suppliers.size {
-    plan = try best_plan(waiting, calendar, in_set, cart)
-    return complete_basket(suppliers, waiting, plan.cheapest)
+    prove every rival: List<Purchase> {
+      if is_drawn_from(offers, rival) and leads_to(in_set, rival) {
+        is_from_set(offers, in_set, rival)
+      }
+    }
+
+    plan = try best_plan(waiting, offers, calendar, in_set, cart)
+    tried = complete_basket(suppliers, waiting, plan.cheapest)
+    prove every rival: List<Purchase> {
+      if is_drawn_from(offers, rival) and leads_to(in_set, rival) {
+        tried is some(basket) and wins_over(suppliers, waiting, basket.purchases, rival)
+      }
+    } by {
+      if tried is some(basket) {
+        keeping_up_wins(suppliers, waiting, offers, in_set, plan, basket.purchases, rival)
+      }
+    }
+
+    return tried
   }
 
   improved = add_same_day_offers(offers, in_set.size, copy cart)
+  prove every rival: List<Purchase> {
+    if leads_to(in_set, rival) {
+      leads_to(in_set + [true], rival) or leads_to(in_set + [false], rival)
+    }
+  }
+
   with_next = search(suppliers, waiting, offers, calendar, in_set + [true], improved)
   without_next = search(suppliers, waiting, offers, calendar, in_set + [false], cart)
   better_basket(with_next, without_next)
 }
 
 fn add_same_day_offers(offers: [Offers], supplier: Size, take cart: Cart) -> Cart {
+  proved require cart.cheapest.size == offers.size,
+    every listed in offers { supplier < listed.size }
+  claim result.cheapest.size == offers.size and every at in 0..offers.size {
+    result.cheapest[at] == with_same_day(old cart.cheapest[at], offers[at][supplier])
+  }
+
   for part, listed in offers {
+    invariant cart.cheapest.size == offers.size and every at in 0..offers.size {
+      cart.cheapest[at]
+        == if at < part {
+          with_same_day(old cart.cheapest[at], offers[at][supplier])
+        } else {
+          old cart.cheapest[at]
+        }
+    }
+
     if listed[supplier] is some(offer) and offer.days == 0 { cart.consider(part, offer) }
   }
 

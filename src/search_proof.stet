@@ -1,38 +1,189 @@
 // Why trying one basket for each set of suppliers is enough.
 //
 // Take any rival basket, and follow the search into the set of suppliers that the rival buys from.
-// The basket that's tried there pays no more for any part, and no fee that the rival doesn't pay.
-// If their totals are equal then so is each cost, and each tie went to the preferred supplier.
+// On the day that the rival is ready, that set's cart pays no more for any part, and each tie has
+// gone to the preferred supplier. The set's best plan is that day's, or a cheaper one, or one
+// that's as cheap and sooner. Its basket pays no fee that the rival doesn't pay.
 part of chooser
+
+spec fn is_listed(offers: [Offers], part: Int, offer: Purchase) -> Bool {
+  0 <= part < offers.size
+    and offer.supplier < offers[part].size
+    and offers[part][offer.supplier] == offer
+}
+
+spec fn is_drawn_from(offers: [Offers], purchases: [Purchase]) -> Bool {
+  purchases.size == offers.size
+    and every at in 0..offers.size { is_listed(offers, at, purchases[at]) }
+}
+
+// If every part has an offer, there's a rival for the search to beat, so it finds a basket.
+spec fn any_basket(offers: [Offers]) -> [Purchase] {
+  claim if every listed in offers { listed.any(offered => offered is not none) }
+      and are_in_place(offers) {
+    is_drawn_from(offers, result)
+  }
+
+  offers.map(listed => listed.filter_map(offered => offered).first()
+    else Purchase { supplier: 0, cost: 0, days: 0 })
+}
+
+spec fn are_in_place(offers: [Offers]) -> Bool {
+  every listed in offers {
+    every supplier, offered in listed {
+      if offered is some(offer) { offer.supplier == supplier }
+    }
+  }
+}
+
+// The calendar has just the offers with a lead time, each on its day.
+spec fn is_calendar_of(offers: [Offers], calendar: [List<Arrival>]) -> Bool {
+  is_filled_up_to(offers, calendar, offers.size, 0)
+}
+
+// The same, for the offers that are listed before this supplier's for this part.
+spec fn is_filled_up_to(
+  offers: [Offers],
+  calendar: [List<Arrival>],
+  part: Int,
+  supplier: Int,
+) -> Bool {
+  calendar.size == max_days + 1 and every day in 0..calendar.size {
+    every arrival: Arrival {
+      calendar[day].has(arrival)
+        == (is_listed(offers, arrival.part, arrival.offer)
+          and arrival.offer.days == day > 0
+          and (arrival.part < part or (arrival.part == part and arrival.offer.supplier < supplier)))
+    }
+  }
+}
+
+spec fn is_in(in_set: [Bool], offer: Purchase) -> Bool {
+  offer.supplier < in_set.size and in_set[offer.supplier]
+}
 
 spec fn undercuts(one: Purchase, other: Purchase) -> Bool {
   one.cost < other.cost or (one.cost == other.cost and one.supplier <= other.supplier)
 }
 
-proof fn costs_compare(one: [Purchase], other: [Purchase]) {
-  require one.size == other.size, every at in 0..one.size { one[at].cost <= other[at].cost }
-  claim one.sum(purchase => purchase.cost) <= other.sum(purchase => purchase.cost)
-  claim if one.sum(purchase => purchase.cost) == other.sum(purchase => purchase.cost) {
-    every at in 0..one.size { one[at].cost == other[at].cost }
-  }
-
-  if one.size > 0 { costs_compare(one[..one.size - 1], other[..one.size - 1]) }
+spec fn holds_as_good(cheapest: [Purchase?], part: Int, offer: Purchase) -> Bool {
+  0 <= part < cheapest.size and cheapest[part] is some(held) and undercuts(held, offer)
 }
 
-proof fn undercutting_wins(
+spec fn cost_of(cheapest: [Purchase?]) -> Int { cheapest.sum(held => held?.cost else 0) }
+
+// Each offer that's held is a real one, from the set, that comes by that day.
+spec fn are_offers(offers: [Offers], in_set: [Bool], day: Int, cheapest: [Purchase?]) -> Bool {
+  cheapest.size == offers.size and every at in 0..offers.size {
+    if cheapest[at] is some(held) {
+      is_listed(offers, at, held) and is_in(in_set, held) and held.days <= day
+    }
+  }
+}
+
+// They're also the best that the set has by that day.
+spec fn are_cheapest(offers: [Offers], in_set: [Bool], day: Int, cheapest: [Purchase?]) -> Bool {
+  are_offers(offers, in_set, day, cheapest) and every at in 0..offers.size {
+    every offer: Purchase {
+      if is_listed(offers, at, offer) and is_in(in_set, offer) and offer.days <= day {
+        holds_as_good(cheapest, at, offer)
+      }
+    }
+  }
+}
+
+spec fn with_same_day(held: Purchase?, offered: Purchase?) -> Purchase? {
+  offer = offered else return held
+  if offer.days > 0 or (held is some(kept) and undercuts(kept, offer)) { held } else { offered }
+}
+
+// For each part, `now` has the best of what was held and what has arrived from the set.
+spec fn has_received(
+  earlier: [Purchase?],
+  arrivals: [Arrival],
+  in_set: [Bool],
+  now: [Purchase?],
+) -> Bool {
+  now.size == earlier.size
+    and (every arrival in arrivals {
+      if is_in(in_set, arrival.offer) { holds_as_good(now, arrival.part, arrival.offer) }
+    })
+    and (every at, held in earlier {
+      if held is some(offer) { holds_as_good(now, at, offer) }
+    })
+    and every at, held in now {
+      held == earlier[at] or any arrival in arrivals {
+        arrival.part == at and held == arrival.offer and is_in(in_set, arrival.offer)
+      }
+    }
+}
+
+spec fn is_plan(waiting: Waiting, offers: [Offers], in_set: [Bool], plan: Plan) -> Bool {
+  are_offers(offers, in_set, plan.day, plan.cheapest)
+    and (every held in plan.cheapest { held is not none })
+    and plan.subtotal == cost_of(plan.cheapest) + cost_of_waiting(waiting, plan.day)
+}
+
+spec fn is_from_set(offers: [Offers], in_set: [Bool], rival: [Purchase]) -> Bool {
+  is_drawn_from(offers, rival) and every purchase in rival { is_in(in_set, purchase) }
+}
+
+// The suppliers that are decided so far are on the way to the rival's set.
+spec fn leads_to(in_set: [Bool], rival: [Purchase]) -> Bool {
+  every supplier in 0..in_set.size { in_set[supplier] == buys_from(rival, supplier) }
+}
+
+spec fn subtotal_of(waiting: Waiting, purchases: [Purchase]) -> Int {
+  purchases.sum(purchase => purchase.cost) + cost_of_waiting(waiting, ready_of(purchases))
+}
+
+spec fn keeps_up_with(waiting: Waiting, plan: Plan, rival: [Purchase]) -> Bool {
+  if plan.subtotal != subtotal_of(waiting, rival) {
+    plan.subtotal < subtotal_of(waiting, rival)
+  } else if plan.day != ready_of(rival) {
+    plan.day < ready_of(rival)
+  } else {
+    every at in 0..rival.size { holds_as_good(plan.cheapest, at, rival[at]) }
+  }
+}
+
+proof fn costs_compare(cheapest: [Purchase?], rival: [Purchase]) {
+  require cheapest.size == rival.size
+  require every at in 0..rival.size { holds_as_good(cheapest, at, rival[at]) }
+  claim cost_of(cheapest) <= rival.sum(purchase => purchase.cost)
+  claim (cost_of(cheapest) == rival.sum(purchase => purchase.cost))
+    == every at in 0..rival.size { cheapest[at]?.cost == rival[at].cost }
+
+  if rival.size > 0 {
+    costs_compare(cheapest[..rival.size - 1], rival[..rival.size - 1])
+  }
+}
+
+proof fn keeping_up_wins(
   suppliers: [Supplier],
   waiting: Waiting,
+  offers: [Offers],
+  in_set: [Bool],
+  plan: Plan,
   one: [Purchase],
   rival: [Purchase],
 ) {
-  require one.size == rival.size
-  require every at in 0..one.size {
-    undercuts(one[at], rival[at]) and buys_from(rival, one[at].supplier)
-  }
-
+  require is_plan(waiting, offers, in_set, plan), keeps_up_with(waiting, plan, rival)
+  require leads_to(in_set, rival), one.size == rival.size == plan.cheapest.size
+  require every at in 0..one.size { plan.cheapest[at] == one[at] }
   claim wins_over(suppliers, waiting, one, rival)
 
-  costs_compare(one, rival)
+  costs_compare(plan.cheapest, one)
+  prove every supplier: Int {
+    if buys_from(one, supplier) { buys_from(rival, supplier) }
+  }
+
+  prove fees_of(suppliers, one) <= fees_of(suppliers, rival)
+  prove ready_of(one) <= plan.day
+  prove subtotal_of(waiting, one) <= plan.subtotal
+  if plan.subtotal == subtotal_of(waiting, rival) and plan.day == ready_of(rival) {
+    costs_compare(plan.cheapest, rival)
+  }
 }
 
 proof fn winning_is_transitive(
