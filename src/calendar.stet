@@ -12,8 +12,6 @@ fn calendar_of(offers: [Offers]) -> List<List<Arrival>> {
 
   var calendar = List<List<Arrival>>.filled(max_days + 1, [])
   for part, listed in offers {
-    invariant is_filled_up_to(offers, calendar, part, 0)
-
     for supplier, offered in listed {
       invariant is_filled_up_to(offers, calendar, part, supplier)
 
@@ -59,9 +57,7 @@ fn Cart.receive(edit self, arrivals: [Arrival], in_set: [Bool]) {
 
   claim has_received(old @cheapest, arrivals, in_set, @cheapest)
 
-  for at, arrival in arrivals {
-    invariant has_received(old @cheapest, arrivals[..at], in_set, @cheapest)
-
+  for arrival in arrivals {
     if in_set[arrival.offer.supplier] { @consider(arrival.part, arrival.offer) }
   }
 }

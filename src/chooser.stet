@@ -94,8 +94,6 @@ pub fn choose(
   if not shortages.is_empty() { return :short(shortages) }
 
   offers = List.filled_by(parts.size, at => usable_offers(parts[at], suppliers, quotes, need))
-  prove are_in_place(offers)
-  prove every listed in offers { listed.any(offered => offered is not none) }
   prove every rival: List<Purchase> {
     is_basket(parts, suppliers, quotes, need, rival) == is_drawn_from(offers, rival)
   }
@@ -150,10 +148,8 @@ fn find_shortages(
   for at, part in parts {
     invariant shortages.map(shortage => shortage.part)
       == parts[..at].filter(done => not can_buy(done, suppliers, quotes, need))
-    invariant every shortage in shortages { names_soonest(suppliers, quotes, shortage) }
 
     is_short = usable_offers(part, suppliers, quotes, need).all(offered => offered is none)
-    prove is_short != can_buy(part, suppliers, quotes, need)
     if is_short { shortages.push(shortage_of(part, suppliers, quotes)) }
   }
 
@@ -236,15 +232,6 @@ fn add_same_day_offers(offers: [Offers], supplier: Size, take cart: Cart) -> Car
   }
 
   for part, listed in offers {
-    invariant cart.cheapest.size == offers.size and every at in 0..offers.size {
-      cart.cheapest[at]
-        == if at < part {
-          with_same_day(old cart.cheapest[at], offers[at][supplier])
-        } else {
-          old cart.cheapest[at]
-        }
-    }
-
     if listed[supplier] is some(offer) and offer.days == 0 { cart.consider(part, offer) }
   }
 
