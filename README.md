@@ -29,22 +29,61 @@ prints
     delivery bolt 300
     total 11200
 
-It exits with 0 for a basket, 3 if parts are missing, 2 for wrong arguments or a malformed file,
-1 if the file can't be read, and 101 if the output can't be written (141 if it's a closed pipe).
+It exits with 0 for a basket, 3 if parts are missing or slow, 2 for wrong arguments or a malformed
+file, 1 if the file can't be read, and 101 if the output can't be written (141 for a closed pipe).
 
 To use real suppliers, provide the `Suppliers` port (src/suppliers.stet) in main, in place of the
 player in src/playback.stet. A call has to return once it's canceled: one that doesn't keeps its
 slot and holds up the exit, though its quote won't count. A call that breaks counts as a failure.
 
+## Counting the days
+A repair waits for its slowest part. These optional forms say when parts come, when they're needed
+and what waiting costs. Days run from 0 to 365.
+
+| Form | Meaning |
+|-|-|
+| `supplier acme 500 days 9` | Acme usually takes 9 days. The default is 0. |
+| `hood=28500@2` in a quote | This hood takes 2 days, whatever its supplier usually takes. |
+| `need 10` | Parts must arrive within 10 days. |
+| `part hood 1 need 2` | The hood must arrive within 2 days, whatever the setting says. |
+| `waiting 4000 2` | Each day after the first 2 costs 4000 cents, until the last part arrives. |
+
+Here the dearer hood wins, since it saves six days of a rental car:
+
+    deadline 2000
+    need 10
+    waiting 4000 2
+    part hood 1
+    supplier acme 500 days 9
+    supplier bolt 500
+    reply acme 0 quote hood=28500
+    reply bolt 0 quote hood=30000@3
+
+prints
+
+    supplier acme quoted 1
+    supplier bolt quoted 1
+    buy hood 1 bolt 30000
+    delivery bolt 500
+    arrives hood 3
+    ready 3 4000
+    total 34500
+
+With `part hood 1 need 2`, neither offer is usable, so there's no basket. The `supplier` lines are
+then followed by `slow hood bolt 3 30000`, the soonest offer, so that you know whom to ring.
+
 ## What's proved
-For any parts, suppliers and counted quotes within the limits, the chooser (src/chooser.stet, with
-the rules in src/baskets.stet) does the following.
-- It gives a basket exactly when every part has a price, and otherwise just the unpriced parts, in
-  order (P1).
-- Each cost is the quantity times a price that the supplier quoted. Each supplier that's used has
-  one delivery, no other has any, and the total is the costs plus those fees.
-- Its basket wins over every possible basket, by total and then by preference, and only one basket
-  can (P2).
+For any parts, suppliers, counted quotes, `need` and `waiting` within the limits, the chooser
+(src/chooser.stet, with the rules in src/baskets.stet) does the following.
+- It gives a basket exactly when every part has a usable offer, and otherwise just the parts that
+  have none, in order. Each of those that has a price comes with its soonest offer, with ties going
+  to the cheapest and then the preferred supplier (P1).
+- Each cost is the quantity times a price that the supplier quoted. Its lead time is that price's
+  own, or else the supplier's, and is within the part's limit.
+- Each supplier that's used has one delivery, and no other has any. READY is the greatest lead time,
+  and the total is the costs, plus those fees, plus the cost of waiting until READY.
+- Its basket wins over every basket of usable offers, by total, then READY, then preference, and
+  only one basket can (P2).
 - It ends, and doesn't panic, given stack for a recursion that's 13 calls deep.
 
 Gathering (src/gathering.stet) does the following, whatever the suppliers and the clock answer.
@@ -64,7 +103,8 @@ and at most 12 suppliers, and no two parts share an ID, nor two suppliers a name
 Main (src/main.stet) joins those up as follows.
 - It gathers at most once, after the parser has accepted the file, with the settings, parts and
   suppliers that the parser gave.
-- The chooser gets all the prices of each `quoted` supplier, and none of any other.
+- The chooser gets all the prices of each `quoted` supplier, and none of any other. It also gets the
+  `need` and `waiting` that the parser gave.
 - With exit code 0 or 3, the output is just the report on those outcomes and that choice, and the
   code is 0 exactly when there's a basket. The report's text is only tested.
 - It exits with 1 only if the file couldn't be read, and with 2 only for a wrong argument count or a
@@ -81,6 +121,8 @@ gathering calls suppliers, sleeps or starts tasks, so no timer or supplier delay
   slow/drift.py tries the longest chain of waits on a real clock, and is run by hand. A machine
   that stalls can still lose a quote.
 - That the parser reads each line rightly, and refuses just the malformed files.
+- That choosing takes under two seconds with 12 suppliers, 200 parts and every lead time in use
+  (test/timing.py). It takes under 0.2 s on the files that were tried.
 - That the player follows its script, and the text of the report and the messages.
 - The whole program: on generated scenarios, its output, exit code and simulated running time match
   that timetable and a listing of every basket (src/models.tests). On a real clock, test/timing.py
