@@ -59,7 +59,7 @@ test "only the parts that nobody priced are missing" {
   expect choose_among([1], []) == missing([Part { id: "p0", quantity: 1 }])
 }
 
-test "a slow part names its soonest offer, then the cheapest, then the preferred, whatever the fees" {
+test "a slow part's offers rank by days, then cost, then preference, and never by fees" {
   part = Part { id: "hood", quantity: 2, need: 0 }
   offers: List<(Cents, Days, Cents)> = [(0, 2, 1), (0, 1, 9), (900, 1, 8), (0, 1, 8)]
   suppliers = offers.map(((fee, days, _)) => Supplier { name: "s", fee, days })

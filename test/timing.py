@@ -77,7 +77,8 @@ check(
     ["deadline 600000", "waiting 1 0"]
     + [f"part {id} 1000" for id in ids]
     + [f"supplier {name} 0" for name in names]
-    + [f"reply s{s} 0 quote " + " ".join(f"p{p}={400 - days(s, p)}@{days(s, p)}" for p in range(200))
+    + [f"reply s{s} 0 quote "
+       + " ".join(f"p{p}={400 - days(s, p)}@{days(s, p)}" for p in range(200))
        for s in range(12)],
     0,
     [f"supplier {name} quoted 1" for name in names]
