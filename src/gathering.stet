@@ -1,4 +1,4 @@
-// Asks the suppliers for quotes until the deadline (R1 to R5).
+// Asks the suppliers for quotes until the deadline (R1 to R5, and R13).
 import tasks
 import ./order { Part, Quote, Supplier }
 import ./suppliers { Suppliers }
@@ -15,6 +15,9 @@ pub data Policy { deadline: Duration, timeout: Duration?, slots: Slots, tries: T
 pub type Status = quoted(Quote) | failed | late | unasked
 
 pub data Outcome { status: Status, calls: Int }
+
+// What a call gave before its timeout. A failure and a timeout both give nothing.
+type Heard = quote(Quote) | busy(wait: Duration) | nothing
 
 // A supplier that isn't quoted has no prices that count.
 pub fn Outcome.counted_quote(self) -> Quote {
@@ -79,19 +82,19 @@ fn pursue(policy: Policy, deadline: MonotonicTime, name: Str, parts: [Part]) -> 
   claim before call(_, _, _) {
     has_seen_time_left(deadline)
       and (after call(_, _, _) returned _ { has_seen_time_left(deadline) })
-      and (after pause() returned _ { has_seen_time_left(deadline) })
+      and (after pause(_) returned _ { has_seen_time_left(deadline) })
   }
 
   // R2: a quote counts only if it beat its timeout, and the clock showed time left after it came.
   claim never uses Suppliers except [call]
   claim before call(timeout, _, _) { timeout == (policy.timeout else forever) }
   claim if result.status is :quoted(_) {
-    last call returned some(_) and after call(_, _, _) returned _ { has_seen_time_left(deadline) }
+    last call returned :quote(_) and after call(_, _, _) returned _ { has_seen_time_left(deadline) }
   }
 
   // A quote that beats its timeout ends the calls, and is only lost if time has run out.
-  claim before call(_, _, _) { call never returned some(_) }
-  claim if result.status is :failed { call never returned some(_) }
+  claim before call(_, _, _) { call never returned :quote(_) }
+  claim if result.status is :failed { call never returned :quote(_) }
   claim if result.status is :late | :unasked {
     is_over(deadline) returned true or pause returned false
   }
@@ -99,18 +102,18 @@ fn pursue(policy: Policy, deadline: MonotonicTime, name: Str, parts: [Part]) -> 
   var calls = 0
   while not is_over(deadline) {
     calls += 1
-    answer = call(policy.timeout else forever, name, parts)
+    heard = call(policy.timeout else forever, name, parts)
     if is_over(deadline) { break }
-    if answer is some(quote) { return Outcome { status: :quoted(quote), calls } }
+    if heard is :quote(quote) { return Outcome { status: :quoted(quote), calls } }
     if calls == policy.tries { return Outcome { status: :failed, calls } }
-    if not pause() { break }
+    if not pause(if heard is :busy(wait) { wait } else { retry_pause }) { break }
   }
 
   Outcome { status: if calls == 0 { :unasked } else { :late }, calls }
 }
 
 // Returns false if the pause was cut short.
-fn pause() -> Bool { waits.sleep(retry_pause) }
+fn pause(time: Duration) -> Bool { waits.sleep(time) }
 
 spec fn has_seen_time_left(deadline: MonotonicTime) -> Bool {
   any Clock.monotonic() returned now { now < deadline }
@@ -119,30 +122,36 @@ spec fn has_seen_time_left(deadline: MonotonicTime) -> Bool {
 // A timer may fire a little late, so the clock has a say too.
 fn is_over(deadline: MonotonicTime) -> Bool { tasks.is_canceled() or Clock.monotonic() >= deadline }
 
-// Returns the quote if there was one strictly before the timeout.
-fn call(timeout: Duration, name: Str, parts: [Part]) -> Quote? {
+// Hears a quote or a busy answer only if it came strictly before the timeout.
+fn call(timeout: Duration, name: Str, parts: [Part]) -> Heard {
   // It asks once, with no pause, so what `pursue` saw before and after this holds for the asking.
   claim Suppliers.ask.calls.size == 1
   claim never uses pause
 
   // The clock is read on both sides of the call, and the difference decides.
   claim before Suppliers.ask(_, _) { read_stopwatch.calls.size == 1 }
-  claim (result is not none)
-    == (Suppliers.ask returned :quote(_)
-      and read_stopwatch.calls is [first, second]
-      and first.result is some(sent)
-      and second.result is some(received)
-      and received - sent < timeout)
-  claim if result is not none {
+  claim (result is :quote(_)) == (Suppliers.ask returned :quote(_) and has_beaten(timeout))
+  claim if result is not :nothing {
     after Suppliers.ask(_, _) returned _ { read_stopwatch called }
   }
 
   start = read_stopwatch()
-  match waits.cancel_after(timeout, () => Suppliers.ask(name, parts)) {
-    // A supplier can still answer after it was canceled.
-    :quote(quote) => if read_stopwatch() - start < timeout { quote } else { none }
-    :failed | :timed_out | :canceled | :malformed => none
+  answer = waits.cancel_after(timeout, () => Suppliers.ask(name, parts))
+
+  // A supplier can still answer after it was canceled.
+  if read_stopwatch() - start >= timeout { return :nothing }
+  match answer {
+    :quote(quote) => :quote(quote)
+    :busy(wait) => :busy(wait)
+    :failed | :timed_out | :canceled | :malformed => :nothing
   }
+}
+
+spec fn has_beaten(timeout: Duration) -> Bool {
+  read_stopwatch.calls is [first, second]
+    and first.result is some(sent)
+    and second.result is some(received)
+    and received - sent < timeout
 }
 
 // These readings time a call. A timer or a supplier may read the clock too, and those don't count.

@@ -152,6 +152,67 @@ test "R5: gathering ends as soon as everyone is quoted or failed" {
   expect run_exactly(policy(10m), []).took == 0ms
 }
 
+test "R13: the wait runs from the answer, and replaces the pause whether shorter or longer" {
+  wait = each(0ms, 1ms, 199ms, 201ms, 9m)
+  ran = run_exactly(policy(10m, tries: 2), [[:busy(100ms, wait), :quote(50ms, hood_at(9))]])
+  expect ran.outcomes == [outcome(:quoted(hood_at(9)), 2)]
+  expect ran.starts == [("s0", 0ms), ("s0", 100ms + wait)]
+}
+
+test "R13: a wait holds for one pause, and no timeout runs during it" {
+  ran = run_exactly(policy(1m, timeout: 400ms, tries: 6), [
+    [
+      :busy(0ms, 1s),
+      :failure(0ms),
+      :busy(399ms, 2s),
+      :busy(1ms, 0ms),
+      :silent,
+      :quote(399ms, empty),
+    ],
+  ])
+  expect ran.outcomes == [outcome(:quoted(empty), 6)]
+  expect ran.starts.map(((_, time)) => time) == [0ms, 1s, 1200ms, 3599ms, 3600ms, 4200ms]
+}
+
+test "R13: a busy answer at or after the timeout is an ordinary timeout" {
+  ran = run_exactly(policy(1m, timeout: 300ms, tries: 2), [
+    [:busy(each(300ms, 301ms), each(0ms, 5s)), :quote(0ms, empty)],
+  ])
+  expect ran.starts == [("s0", 0ms), ("s0", 500ms)]
+}
+
+test "R13: a busy supplier keeps its slot, and holds up no other" {
+  ran = run_exactly(policy(1m, slots: 2, tries: 2), [
+    [:busy(0ms, 1s), :quote(0ms, empty)],
+    [:busy(100ms, 300ms), :quote(0ms, empty)],
+    [:quote(2s, empty)],
+    [:quote(0ms, empty)],
+  ])
+  expect ran.starts
+    == [("s0", 0ms), ("s1", 0ms), ("s1", 400ms), ("s2", 400ms), ("s0", 1s), ("s3", 1s)]
+}
+
+test "R3 and R13: busy answers use up tries, and there's no wait after the last" {
+  tries: Tries = each(1..=10)
+  wait = each(0ms, 1s)
+  ran = run_exactly(policy(1m, slots: 1, tries: tries), [
+    List<Reply>.filled(tries, :busy(0ms, wait)) + [:quote(0ms, empty)],
+    [:quote(0ms, empty)],
+  ])
+  expect ran.outcomes == [outcome(:failed, tries), outcome(:quoted(empty), 1)]
+  expect ran.took == wait * (tries - 1)
+}
+
+// The file can't give the last of these waits, but a real supplier may.
+test "R4 and R13: the deadline cancels a wait, and there's no call back" {
+  ran = run_exactly(policy(1s, slots: 1, tries: 2), [
+    [:busy(100ms, each(900ms, 901ms, 10m, forever)), :quote(0ms, empty)],
+    [:quote(0ms, empty)],
+  ])
+  expect ran.outcomes == [outcome(:late, 1), outcome(:unasked, 0)]
+  expect ran.took == 1s
+}
+
 // Quotes after a second, even if it has been canceled.
 type Stubborn {}
 
@@ -223,6 +284,14 @@ test "R2: a timeout holds even if its timer hasn't fired" {
     == [outcome(:failed, 1), outcome(:failed, 1)]
 }
 
+test "R13: a busy answer is too late at the timeout, even if its timer hasn't fired" {
+  limited = policy(1m, timeout: 500ms, slots: 1, tries: 2)
+  expect run_ahead_of_timers(limited, 499ms, :busy(10m))
+    == [outcome(:late, 1), outcome(:unasked, 0)]
+  expect run_ahead_of_timers(limited, each(500ms, 501ms), :busy(10m))
+    == [outcome(:failed, 2), outcome(:failed, 2)]
+}
+
 // Linux ends a wait late by up to a thousandth of its length, or a two-hundredth under `nice`.
 // Every timer looks that late by a clock that gains on the timers.
 type GainingClock { start: MonotonicTime }
@@ -251,6 +320,12 @@ test "R8: a quote that's due 200 ms before the deadline counts, even after eleve
     == List.filled(11, outcome(:failed, 1)) + [outcome(:quoted(hood_at(9)), 1)]
 }
 
+test "R8: a quote that's due 200 ms before the deadline counts, even after twelve long waits" {
+  replies = List<List<Reply>>.filled(12, [:busy(0ms, 25s), :quote(0ms, hood_at(9))])
+  expect run_with_late_timers(policy(300_200ms, slots: 1, tries: 2), replies).outcomes
+    == List.filled(12, outcome(:quoted(hood_at(9)), 2))
+}
+
 // The player never gives these answers before it's canceled, but a real supplier may.
 test "R3: a call that breaks is a failure" with Suppliers = Stubborn {} {
   Suppliers.ask.answer_next(each(:malformed, :timed_out, :canceled))
@@ -275,9 +350,10 @@ fn random_scenario(seed: Int, step: Duration, most_tries: Tries) -> (Policy, Lis
   replies = List.filled_by(
     rng.below(13),
     supplier => List<Reply>.filled_by(rng.below(most_tries + 1), turn => {
-      match rng.below(5) {
+      match rng.below(8) {
         0 => :silent
         1 | 2 => :failure(step * rng.below(7))
+        3 | 4 => :busy(step * rng.below(7), step * rng.below(7))
         else => :quote(step * rng.below(7), hood_at(supplier * 10 + turn))
       }
     }),
@@ -316,4 +392,15 @@ test "P3 and P4: whatever the order of tasks, slots hold and late quotes don't c
   ]))
   expect ran.most_at_once <= 2
   expect ran.outcomes.all(ended => ended.calls <= 2 and ended.status != :quoted(hood_at(1)))
+}
+
+test "P5: whatever the order of tasks, nobody is called back sooner than it asked" {
+  asked = [700ms, 1ms, 250ms]
+  replies = asked.map(wait => List<Reply>.filled(2, :busy(100ms, wait)) + [:quote(0ms, empty)])
+  ran = simulate(only: [], () => run(policy(10m, slots: 2, tries: 3), replies))
+  expect ran.outcomes == List.filled(3, outcome(:quoted(empty), 3))
+  for at, wait in asked {
+    times = ran.starts.filter(((name, _)) => name == "s{at}").map(((_, time)) => time)
+    expect times[1] - times[0] >= 100ms + wait and times[2] - times[1] >= 100ms + wait
+  }
 }

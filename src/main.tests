@@ -502,6 +502,7 @@ fn reply_words(reply: Reply) -> Text {
   match reply {
     :silent => "silent"
     :failure(delay) => "{delay.ms()} fail"
+    :busy(delay, wait) => "{delay.ms()} busy {wait.ms()}"
     :quote(delay, quote) => {
       prices = quote.prices.map((id, price) => " {id}={price.cents}{days_after("@", price.days)}")
       "{delay.ms()} quote{prices.join("")}"

@@ -5,17 +5,17 @@ import ./gathering { Outcome, Policy, Status }
 import ./order { Days, Part, Quote, Supplier, Waiting }
 import ./playback { Reply }
 
-// Works out R1 to R5 by arithmetic, and returns the outcomes and when gathering ends.
+// Works out R1 to R5 and R13 by arithmetic, and returns the outcomes and when gathering ends.
 pub fn timetable(policy: Policy, replies: [List<Reply>]) -> (List<Outcome>, Duration) {
   var free_at = List.filled(policy.slots, 0ms), outcomes = List<Outcome>()
   for list in replies {
     free_at.sort()
     var now = free_at[0], status = Status.unasked, calls = 0
     while now < policy.deadline {
-      (delay, quote): (Duration, Quote?) = match list.get(calls) else :silent {
-        :quote(after, given) => (after, given)
-        :failure(after) => (after, none)
-        :silent => (24h, none)
+      reply = list.get(calls) else :silent
+      delay = match reply {
+        :quote(after, _) | :busy(after, _) | :failure(after) => after
+        :silent => 24h
       }
 
       timeout = policy.timeout else 24h
@@ -23,7 +23,7 @@ pub fn timetable(policy: Policy, replies: [List<Reply>]) -> (List<Outcome>, Dura
       status = :late
       now += min(delay, timeout)
       if now >= policy.deadline { break }
-      if delay < timeout and quote is some(given) {
+      if delay < timeout and reply is :quote(_, given) {
         status = :quoted(given)
         break
       }
@@ -33,7 +33,7 @@ pub fn timetable(policy: Policy, replies: [List<Reply>]) -> (List<Outcome>, Dura
         break
       }
 
-      now += 200ms
+      now += if delay < timeout and reply is :busy(_, wait) { wait } else { 200ms }
     }
 
     free_at[0] = now

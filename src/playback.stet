@@ -3,7 +3,11 @@ import ./order { Part, Quote }
 import ./suppliers { Suppliers }
 import ./waits
 
-pub type Reply = quote(delay: Duration, Quote) | failure(delay: Duration) | silent
+pub type Reply =
+  | quote(delay: Duration, Quote)
+  | busy(delay: Duration, wait: Duration)
+  | failure(delay: Duration)
+  | silent
 
 // The replies that each supplier has yet to play, by its name.
 pub type Script { replies: Map<Text, Deque<Reply>> = Map() }
@@ -30,6 +34,7 @@ pub Player is Suppliers {
   fn ask(self, name: Str, _parts: [Part]) -> Suppliers.ask {
     (delay, answer): (Duration, Suppliers.ask) = match Replies.next_reply(name) {
       :quote(after, quote) => (after, :quote(quote))
+      :busy(after, wait) => (after, :busy(wait))
       :failure(after) => (after, :failed)
       :silent => (forever, :timed_out)
     }

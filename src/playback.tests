@@ -31,3 +31,13 @@ test "each call plays its own supplier's next reply, and then there's silence" {
     expect timed_call("cole") == (:timed_out, 1h)
   }
 }
+
+test "a busy answer comes after its delay, and leaves the wait to the caller" {
+  sim.set_max_delay(0ms)
+  var script = Script()
+  script.add("acme", :busy(50ms, wait: 2s))
+
+  with Replies = take script, Suppliers = Player {} {
+    expect timed_call("acme") == (:busy(2s), 50ms)
+  }
+}

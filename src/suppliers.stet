@@ -3,5 +3,6 @@ import ./order { Part, Quote }
 
 pub port Suppliers {
   // Blocks until the supplier answers or the caller cancels. The caller sets the time limit.
-  ask(name: Str, parts: [Part]) within forever -> quote(Quote) | failed
+  // A supplier that's busy says how long after its answer it may be called back.
+  ask(name: Str, parts: [Part]) within forever -> quote(Quote) | busy(wait: Duration) | failed
 }
