@@ -404,6 +404,192 @@ test "a lead time of over a year is malformed" with scenarios {
   )
 }
 
+test "a busy supplier is called back, and its quote can win" with scenarios {
+  expect_answer(
+    """
+      deadline 3000
+      tries 2
+      part hood 1
+      supplier acme 500
+      supplier bolt 300
+      reply acme 100 busy 500
+      reply acme 100 quote hood=28000
+      reply bolt 0 quote hood=30000
+      """,
+    took: 700ms,
+    exit_code: 0,
+    """
+      supplier acme quoted 2
+      supplier bolt quoted 1
+      buy hood 1 acme 28000
+      delivery acme 500
+      total 28500
+      """,
+  )
+}
+
+test "a call back can be late" with scenarios {
+  expect_answer(
+    """
+      deadline 1950
+      tries 2
+      part hood 1
+      supplier acme 500
+      supplier bolt 300
+      reply acme 800 busy 800
+      reply acme 700 quote hood=28000
+      reply bolt 0 quote hood=30000
+      """,
+    took: 1950ms,
+    exit_code: 0,
+    """
+      supplier acme late 2
+      supplier bolt quoted 1
+      buy hood 1 bolt 30000
+      delivery bolt 300
+      total 30300
+      """,
+  )
+}
+
+test "with a wait of 0, each call back starts at once" with scenarios {
+  expect_answer(
+    """
+      deadline 600
+      tries 8
+      part hood 1
+      supplier acme 500
+      supplier bolt 300
+      reply acme 0 busy 0
+      reply acme 0 busy 0
+      reply acme 0 busy 0
+      reply acme 0 busy 0
+      reply acme 0 busy 0
+      reply acme 0 quote hood=28000
+      reply bolt 0 quote hood=30000
+      """,
+    took: 0ms,
+    exit_code: 0,
+    """
+      supplier acme quoted 6
+      supplier bolt quoted 1
+      buy hood 1 acme 28000
+      delivery acme 500
+      total 28500
+      """,
+  )
+}
+
+test "a wait outlasts the timeout, and the next pause is the usual one" with scenarios {
+  expect_answer(
+    """
+      deadline 1700
+      timeout 400
+      tries 3
+      part hood 1
+      supplier acme 500
+      supplier bolt 300
+      reply acme 0 busy 1000
+      reply acme 0 fail
+      reply acme 0 quote hood=28000
+      reply bolt 0 quote hood=30000
+      """,
+    took: 1200ms,
+    exit_code: 0,
+    """
+      supplier acme quoted 3
+      supplier bolt quoted 1
+      buy hood 1 acme 28000
+      delivery acme 500
+      total 28500
+      """,
+  )
+}
+
+test "a busy answer after the timeout isn't heard" with scenarios {
+  expect_answer(
+    """
+      deadline 1200
+      timeout 300
+      tries 2
+      part hood 1
+      supplier acme 500
+      supplier bolt 300
+      reply acme 800 busy 1200
+      reply acme 0 quote hood=28000
+      reply bolt 0 quote hood=30000
+      """,
+    took: 500ms,
+    exit_code: 0,
+    """
+      supplier acme quoted 2
+      supplier bolt quoted 1
+      buy hood 1 acme 28000
+      delivery acme 500
+      total 28500
+      """,
+  )
+}
+
+test "a busy supplier keeps the only slot" with scenarios {
+  expect_answer(
+    """
+      deadline 1500
+      slots 1
+      tries 2
+      part hood 1
+      supplier acme 500
+      supplier bolt 300
+      reply acme 0 busy 1000
+      reply acme 0 quote hood=28000
+      reply bolt 900 quote hood=100
+      """,
+    took: 1500ms,
+    exit_code: 0,
+    """
+      supplier acme quoted 2
+      supplier bolt late 1
+      buy hood 1 acme 28000
+      delivery acme 500
+      total 28500
+      """,
+  )
+}
+
+test "with the default of one try, a busy supplier has failed" with scenarios {
+  expect_answer(
+    """
+      deadline 3000
+      part hood 1
+      supplier acme 500
+      reply acme 100 busy 500
+      reply acme 0 quote hood=28000
+      """,
+    took: 100ms,
+    exit_code: 3,
+    """
+      supplier acme failed 1
+      missing hood
+      """,
+  )
+}
+
+test "a wait that's too long or missing is malformed" with scenarios {
+  start = "deadline 2000\ntries 2\npart hood 1\nsupplier acme 500\nsupplier bolt 300\n"
+  expect_refusal(
+    "s.txt",
+    "{start}reply acme 0 busy 600001\n",
+    2,
+    "malformed: line 6: a number isn't digits within its limits",
+  )
+  expect_refusal(
+    "s.txt",
+    "{start}reply acme 100 busy\n",
+    2,
+    "malformed: line 6: not a setting, a part, a supplier or a reply",
+  )
+}
+
 test "a repeated part is malformed" with scenarios {
   expect_refusal(
     "s.txt",
@@ -455,9 +641,10 @@ fn random_sketch(seed: Int, most_days: Days) -> Sketch {
     Supplier { name: "s{at}", fee: rng.below(5), days: rng.below(most_days + 1) }
   })
 
-  replies = suppliers.map(_ => List<Reply>.filled_by(rng.below(6), _ => match rng.below(6) {
+  replies = suppliers.map(_ => List<Reply>.filled_by(rng.below(6), _ => match rng.below(9) {
     0 => :silent
     1 | 2 => :failure(100ms * rng.below(5))
+    3 | 4 => :busy(100ms * rng.below(5), 100ms * rng.below(7))
     else => {
       var quote = Quote {}
       for part in parts {

@@ -157,6 +157,7 @@ fn Draft.add_reply(edit self, name: Str, words: [Str]) fails Problem {
   reply: Reply = match words {
     ["silent"] => :silent
     [ms, "fail"] => :failure(parse_time(ms, at_least: 0))
+    [ms, "busy", wait] => :busy(parse_time(ms, at_least: 0), parse_time(wait, at_least: 0))
     [ms, "quote", ..] => :quote(parse_time(ms, at_least: 0), @parse_quote(words[2..]))
     else => fail :unknown_line
   }

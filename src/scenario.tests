@@ -55,6 +55,13 @@ test "a supplier and a price may each have a lead time" {
   expect scenario.script == script
 }
 
+test "a busy reply has a delay and then a wait" {
+  (ms, wait) = (each(0, 7, 600_000), each(0, 9, 600_000))
+  var script = Script()
+  script.add("acme", :busy(delay: 1ms * ms, wait: 1ms * wait))
+  expect parse("{start}reply acme {ms} busy {wait}").script == script
+}
+
 test "settings have defaults" {
   expect parse(start).policy == Policy { deadline: 500ms, timeout: none, slots: 12, tries: 1 }
   expect parse(start).need is none
@@ -118,6 +125,10 @@ test problem_with {
   "supplier bolt 100000001"                    => :bad_number
   "reply acme 600001 fail"                     => :bad_number
   "reply acme 600001 quote"                    => :bad_number
+  "reply acme 600001 busy 0"                   => :bad_number
+  "reply acme 0 busy 600001"                   => :bad_number
+  "reply acme 0 busy -1"                       => :bad_number
+  "reply acme 0 busy hood=1"                   => :bad_number
   "reply acme 0 quote hood=100000001"          => :bad_number
   "reply acme 0 quote hood="                   => :bad_number
   "reply acme 0 quote hood=1=1"                => :bad_number
@@ -151,6 +162,9 @@ test problem_with {
   "reply acme fail"                            => :unknown_line
   "reply acme 0 silent"                        => :unknown_line
   "reply acme 0 fail hood=1"                   => :unknown_line
+  "reply acme busy 0"                          => :unknown_line
+  "reply acme 0 busy"                          => :unknown_line
+  "reply acme 0 busy 0 0"                      => :unknown_line
   "part need 1 need 1\nsupplier days 0 days 0" => none
   "part acme 1\nsupplier silent 0\nreply silent silent" => none
 }
@@ -178,6 +192,7 @@ test "replies that no call can reach are dropped, but still checked" {
   expect parse("{start}{replies}").script.reply_count("acme") == 10
   expect problem_with("{replies}reply acme 0 quote lamp=1") == :unknown_part
   expect problem_with("{replies}reply acme 600001 fail") == :bad_number
+  expect problem_with("{replies}reply acme 0 busy 600001") == :bad_number
   expect problem_with("{replies}reply acme 0 quote hood=1@366") == :bad_number
   expect problem_with("{replies}reply acme quiet") == :unknown_line
 }
