@@ -99,6 +99,21 @@ fn pursue(policy: Policy, deadline: MonotonicTime, name: Str, parts: [Part]) -> 
     is_over(deadline) returned true or pause returned false
   }
 
+  // P5: that goes for a call back too, whatever answers and pauses came before it.
+  claim if result.status is not :quoted(_) {
+    after call(_, _, _) returned :quote(_) { is_over(deadline) returned true }
+  }
+
+  // R3 and R13: a pause is as long as the answer just before it asked, or else 200 ms.
+  claim before pause(time) {
+    last call returned heard and time == if heard is :busy(wait) { wait } else { 200ms }
+  }
+
+  // P5: after a busy answer, the clock has moved on by the whole wait before any other call.
+  claim before call(_, _, _) {
+    after call(_, _, _) returned :busy(wait) { has_seen_pass(wait) }
+  }
+
   var calls = 0
   while not is_over(deadline) {
     calls += 1
@@ -119,6 +134,12 @@ spec fn has_seen_time_left(deadline: MonotonicTime) -> Bool {
   any Clock.monotonic() returned now { now < deadline }
 }
 
+spec fn has_seen_pass(time: Duration) -> Bool {
+  any Clock.monotonic() returned start {
+    any Clock.monotonic() returned now { now >= start + time }
+  }
+}
+
 // A timer may fire a little late, so the clock has a say too.
 fn is_over(deadline: MonotonicTime) -> Bool { tasks.is_canceled() or Clock.monotonic() >= deadline }
 
@@ -131,9 +152,13 @@ fn call(timeout: Duration, name: Str, parts: [Part]) -> Heard {
   // The clock is read on both sides of the call, and the difference decides.
   claim before Suppliers.ask(_, _) { read_stopwatch.calls.size == 1 }
   claim (result is :quote(_)) == (Suppliers.ask returned :quote(_) and has_beaten(timeout))
+  claim (result is :busy(_)) == (Suppliers.ask returned :busy(_) and has_beaten(timeout))
   claim if result is not :nothing {
     after Suppliers.ask(_, _) returned _ { read_stopwatch called }
   }
+
+  // The wait is the one that the supplier asked for.
+  claim if result is :busy(wait) { last Suppliers.ask returned :busy(asked) and asked == wait }
 
   start = read_stopwatch()
   answer = waits.cancel_after(timeout, () => Suppliers.ask(name, parts))
