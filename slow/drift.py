@@ -32,10 +32,12 @@ calls = [supplier for supplier in names for _ in range(10)][:-1]
 due = len(calls) * 1000 + 12 * 9 * 200
 failures = [f"reply {name} 1000 fail" for name in calls]
 timeouts = ["timeout 1000"] + [f"reply {name} silent" for name in calls]
+busy = [f"reply {name} 200 busy 1000" for name in calls]
 with ThreadPoolExecutor() as pool:
     checks = [
         pool.submit(check, "failures", failures, due),
         pool.submit(check, "timeouts", timeouts, due),
+        pool.submit(check, "busy", busy, len(calls) * 200 + 12 * 9 * 1000),
     ]
 for finished in checks:
     finished.result()

@@ -45,6 +45,18 @@ check(
     at_least=1, under=1.2,
 )
 
+# R13: waits outlast the timeout, and the deadline cuts the longest one short.
+check(
+    "busy",
+    ["deadline 1500", "timeout 300", "tries 4", "part hood 1", "supplier acme 0", "supplier bolt 0",
+     "reply acme 0 busy 500", "reply acme 0 busy 0", "reply acme 0 busy 500",
+     "reply acme 0 quote hood=900", "reply bolt 0 busy 600000", "reply bolt 0 quote hood=1"],
+    0,
+    ["supplier acme quoted 4", "supplier bolt late 1",
+     "buy hood 1 acme 900", "delivery acme 0", "total 900"],
+    at_least=1.5, under=1.7,
+)
+
 # Every limit at once, with 30 MB of replies. Every basket from one supplier ties.
 ids = [f"p{n}" for n in range(200)]
 prices = " ".join(f"{id}=100000000" for id in ids)
@@ -60,6 +72,22 @@ check(
     + [f"buy {id} 1000 s0 100000000000" for id in ids]
     + ["delivery s0 100000000", "total 20000100000000"],
     at_least=1.8, under=30,
+)
+
+# P5: every slot is held through nine waits, which all run in full. A million replies go unplayed.
+check(
+    "call-backs",
+    ["deadline 600000", "tries 10"]
+    + [f"part {id} 1000" for id in ids]
+    + [f"supplier {name} 0" for name in names]
+    + [f"reply {name} 0 busy 300" for name in names] * 9
+    + [f"reply {name} 0 quote {prices}" for name in names]
+    + ["reply s0 600000 busy 600000"] * 1_000_000,
+    0,
+    [f"supplier {name} quoted 10" for name in names]
+    + [f"buy {id} 1000 s0 100000000000" for id in ids]
+    + ["delivery s0 0", "total 20000000000000"],
+    at_least=2.7, under=30,
 )
 
 
