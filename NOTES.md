@@ -1,11 +1,11 @@
 # Notes
 
 ## Open questions about the spec
-- Should a busy answer use up one of the `tries`? The ticket asks for a call back and doesn't mention
-  `tries`, while rule 5 says that nobody is called more than `tries` times. Rule 5 is kept: a supplier
-  that says busy on its last try is `failed` at once, and frees its slot. So with the default of
-  `tries 1`, nobody is called back. If call backs were free, they'd need a limit of their own, since
-  a supplier could answer `busy 0` over and over.
+- Should a busy answer use up one of the `tries`? The ticket asks for a call back and doesn't
+  mention `tries`, while rule 5 says that nobody is called more than `tries` times. Rule 5 is kept:
+  a supplier that says busy on its last try is `failed` at once, and frees its slot. So with the
+  default of `tries 1`, nobody is called back. If call backs were free, they'd need a limit of their
+  own, since a supplier could answer `busy 0` over and over.
 
 ## Rules that must always hold
 1. I'm never sold a part that arrives after I need it, and I get a basket whenever every part has a

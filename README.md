@@ -34,7 +34,35 @@ file, 1 if the file can't be read, and 101 if the output can't be written (141 f
 
 To use real suppliers, provide the `Suppliers` port (src/suppliers.stet) in main, in place of the
 player in src/playback.stet. A call has to return once it's canceled: one that doesn't keeps its
-slot and holds up the exit, though its quote won't count. A call that breaks counts as a failure.
+slot and holds up the exit, though its quote won't count. A call that breaks counts as a failure. A
+busy supplier's call returns `:busy(wait)` as soon as it has that answer, and gathering does the
+waiting.
+
+## Busy suppliers
+`reply acme 100 busy 500` says that Acme answers after 100 ms with no prices, and asks to be called
+back 500 ms after that. The wait, from 0 to 600,000 ms, replaces the usual 200 ms pause that once.
+Acme keeps its slot meanwhile, and no timeout runs, though the deadline does. A busy answer at or
+after the call's timeout isn't heard.
+
+    deadline 3000
+    tries 2
+    part hood 1
+    supplier acme 500
+    supplier bolt 300
+    reply acme 100 busy 500
+    reply acme 100 quote hood=28000
+    reply bolt 0 quote hood=30000
+
+prints, after 700 ms,
+
+    supplier acme quoted 2
+    supplier bolt quoted 1
+    buy hood 1 acme 28000
+    delivery acme 500
+    total 28500
+
+**Set `tries` to 2 or more for call backs.** Each call uses up a try, so a supplier that's busy on
+its last one is `failed`, and the default is one try.
 
 ## Counting the days
 A repair waits for its slowest part. These optional forms say when parts come, when they're needed
@@ -93,9 +121,14 @@ Gathering (src/gathering.stet) does the following, whatever the suppliers and th
 - A `quoted` supplier's prices are the ones that it gave in its last call. By the clock, that call
   took less than the timeout, and the deadline was still ahead after it.
 - A call starts only if the clock has shown time left since that supplier's last answer or pause.
+- A busy answer is heard exactly when, by the clock, its call took less than the timeout. After one
+  that's heard, the clock has moved on by the whole wait before that supplier is called again (P5).
+- Each pause is set to the wait of the busy answer that was heard just before it, or else to 200 ms.
+- A quote that beats its timeout makes its supplier `quoted`, on a call back as on a first call,
+  unless gathering then finds that time has run out. Main passes it on like any other (P5).
 
-These are about readings of the clock. That the deadline runs from the start of gathering, and that
-no call or supplier is given up too soon, are only tested.
+These are about readings of the clock. That the deadline runs from the start of gathering, that no
+call or supplier is given up too soon, and that a call back is made promptly, are only tested.
 
 The parser (src/scenario.stet) ends on any file, without a panic. What it accepts has 1 to 200 parts
 and at most 12 suppliers, and no two parts share an ID, nor two suppliers a name.
@@ -114,9 +147,10 @@ No index in src/ is out of range, and no amount overflows. The compiler also che
 gathering calls suppliers, sleeps or starts tasks, so no timer or supplier delays the exit after it.
 
 ## What's only tested
-- When things happen in gathering: slots (P3) and their order, the pause, cancelling at a timeout or
-  the deadline, and ending promptly (P4). It's compared with a timetable worked out by arithmetic,
-  on a simulated clock, and is also run on a clock that's ahead of its timers.
+- When things happen in gathering: slots (P3) and their order, keeping one through a pause or a
+  wait, ending those on time, cancelling at a timeout or the deadline, and ending promptly (P4).
+  It's compared with a timetable worked out by arithmetic, on a simulated clock, and is also run on
+  a clock that's ahead of its timers.
 - That late timers don't add up to 200 ms (R8), with every simulated timer firing 0.5% late.
   slow/drift.py tries the longest chain of waits on a real clock, and is run by hand. A machine
   that stalls can still lose a quote.
