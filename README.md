@@ -31,6 +31,7 @@ prints
 
 It exits with 0 for a basket, 3 if parts are missing or slow, 2 for wrong arguments or a malformed
 file, 1 if the file can't be read, and 101 if the output can't be written (141 for a closed pipe).
+A file that's too big for memory ends it with 102.
 
 To use real suppliers, provide the `Suppliers` port (src/suppliers.stet) in main, in place of the
 player in src/playback.stet. A call has to return once it's canceled: one that doesn't keeps its
@@ -101,50 +102,55 @@ With `part hood 1 need 2`, neither offer is usable, so there's no basket. The `s
 then followed by `slow hood bolt 3 30000`, the soonest offer, so that you know whom to ring.
 
 ## What's proved
-For any parts, suppliers, counted quotes, `need` and `waiting` within the limits, the chooser
-(src/chooser.stet, with the rules in src/baskets.stet) does the following.
-- It gives a basket exactly when every part has a usable offer, and otherwise just the parts that
-  have none, in order. Each of those that has a price comes with its soonest offer, with ties going
-  to the cheapest and then the preferred supplier (P1).
+P1 to P5 and R8 are the names of rules in SPEC.md.
+
+**Choosing the basket** (src/chooser.stet and src/baskets.stet), for any order and quotes within the
+limits:
+- You get a basket exactly when every part has a usable offer: a price that comes with a lead time
+  within the part's limit. Otherwise you get just the parts that have none, in order (P1).
+- A part that's only too slow comes with its soonest offer. Ties go to the cheapest, and then to the
+  preferred supplier.
 - Each cost is the quantity times a price that the supplier quoted. Its lead time is that price's
   own, or else the supplier's, and is within the part's limit.
-- Each supplier that's used has one delivery, and no other has any. READY is the greatest lead time,
-  and the total is the costs, plus those fees, plus the cost of waiting until READY.
-- Its basket wins over every basket of usable offers, by total, then READY, then preference, and
-  only one basket can (P2).
-- It ends, and doesn't panic, given stack for a recursion that's 13 calls deep.
+- You pay one delivery fee to each supplier that you buy from, and none to any other. The total is
+  the costs, plus those fees, plus the cost of waiting for the slowest part.
+- No basket of usable offers is cheaper. Ties go to the one that's ready first, and then to your
+  preferred suppliers, which leaves just one winner (P2).
+- Choosing always ends, without a panic.
 
-Gathering (src/gathering.stet) does the following, whatever the suppliers and the clock answer.
+**Gathering quotes** (src/gathering.stet), whatever the suppliers answer:
 - Only the declared suppliers are called, and every call carries the whole order.
 - Nobody is called more than `tries` times, and the count of calls is exact. A `failed` supplier has
-  used all its tries without a quote in time, and `unasked` means just that it was never called.
-- A `quoted` supplier's prices are the ones that it gave in its last call. By the clock, that call
-  took less than the timeout, and the deadline was still ahead after it.
-- A call starts only if the clock has shown time left since that supplier's last answer or pause.
-- A busy answer is heard exactly when, by the clock, its call took less than the timeout. After one
-  that's heard, the clock has moved on by the whole wait before that supplier is called again (P5).
-- Each pause is set to the wait of the busy answer that was heard just before it, or else to 200 ms.
-- A quote that beats its timeout makes its supplier `quoted`, on a call back as on a first call,
-  unless gathering then finds that time has run out. Main passes it on like any other (P5).
+  used all its tries without a quote in time, and an `unasked` one was never called.
+- The deadline is checked before every call, and nobody is called once it's seen to have passed.
+- A quote counts only if it beat both its timeout and the deadline. A `quoted` supplier's prices are
+  the ones that it gave in its last call.
+- A quote that beats its timeout counts, on a call back as on a first call, unless gathering then
+  finds that time has run out (P5).
+- A busy answer is heard exactly when it beats its timeout. That supplier is then never called again
+  sooner than it asked (P5).
 
-These are about readings of the clock. That the deadline runs from the start of gathering, that no
-call or supplier is given up too soon, and that a call back is made promptly, are only tested.
+These proofs don't show that a call is ever made. So it's only tested that each supplier is called,
+that a busy one is called back, and that nobody is given up too soon. It's also only tested that a
+retry waits 200 ms after a failure or a timeout, and that the deadline runs from the start of
+gathering.
 
-The parser (src/scenario.stet) ends on any file, without a panic. What it accepts has 1 to 200 parts
-and at most 12 suppliers, and no two parts share an ID, nor two suppliers a name.
+**Reading the file** (src/scenario.stet), for any file that fits in memory:
+- The parser always ends, without a panic.
+- A file that's accepted has 1 to 200 parts and at most 12 suppliers. No two parts share an ID, nor
+  two suppliers a name.
 
-Main (src/main.stet) joins those up as follows.
-- It gathers at most once, after the parser has accepted the file, with the settings, parts and
-  suppliers that the parser gave.
-- The chooser gets all the prices of each `quoted` supplier, and none of any other. It also gets the
-  `need` and `waiting` that the parser gave.
-- With exit code 0 or 3, the output is just the report on those outcomes and that choice, and the
+**The whole run** (src/main.stet):
+- Quotes are gathered at most once, and only after the file is accepted.
+- Gathering and choosing use the settings, parts and suppliers that the parser read.
+- The basket is chosen from all the prices of each `quoted` supplier, and none of any other.
+- With exit code 0 or 3, the output is just the report on that gathering and that choice, and the
   code is 0 exactly when there's a basket. The report's text is only tested.
 - It exits with 1 only if the file couldn't be read, and with 2 only for a wrong argument count or a
   file that the parser refused. Then nobody has been called, and standard output is empty.
 
 No index in src/ is out of range, and no amount overflows. The compiler also checks that only
-gathering calls suppliers, sleeps or starts tasks, so no timer or supplier delays the exit after it.
+gathering calls suppliers, sleeps or starts tasks, so none of those delays the exit once it's over.
 
 ## What's only tested
 - When things happen in gathering: slots (P3) and their order, keeping one through a pause or a
@@ -154,7 +160,8 @@ gathering calls suppliers, sleeps or starts tasks, so no timer or supplier delay
 - That late timers don't add up to 200 ms (R8), with every simulated timer firing 0.5% late.
   slow/drift.py tries the longest chain of waits on a real clock, and is run by hand. A machine
   that stalls can still lose a quote.
-- That the parser reads each line rightly, and refuses just the malformed files.
+- That the parser reads each line rightly, prices and waits included, and refuses just the malformed
+  files.
 - That choosing takes under two seconds with 12 suppliers, 200 parts and every lead time in use
   (test/timing.py). It takes under 0.2 s on the files that were tried.
 - That the player follows its script, and the text of the report and the messages.
