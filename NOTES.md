@@ -1,11 +1,7 @@
 # Notes
 
 ## Open questions about the spec
-- Should a busy answer use up one of the `tries`? The ticket asks for a call back and doesn't
-  mention `tries`, while rule 5 says that nobody is called more than `tries` times. Rule 5 is kept:
-  a supplier that says busy on its last try is `failed` at once, and frees its slot. So with the
-  default of `tries 1`, nobody is called back. If call backs were free, they'd need a limit of their
-  own, since a supplier could answer `busy 0` over and over.
+None.
 
 ## Rules that must always hold
 1. I'm never sold a part that arrives after I need it, and I get a basket whenever every part has a
@@ -17,13 +13,15 @@
 4. A quote that comes at or after the deadline, or its call's timeout, never counts.
 5. No more than `slots` calls are under way, nobody is called more than `tries` times, call backs
    included, and nobody is called after the deadline.
-6. I never wait past the deadline, nor after every supplier is quoted or failed.
+6. I never wait past the deadline, nor after every supplier is quoted, failed or late.
 7. A file that I got wrong is refused before anyone is called.
 8. Every call carries my whole order, and only a `quoted` supplier's own prices are used.
-9. A quote that's due at least 200 ms before the deadline and its timeout counts, however long its
-   supplier queued for a slot or waited for a call back.
+9. While the machine keeps up, a quote that's due at least 200 ms before the deadline and its
+   timeout counts, however long its supplier queued for a slot or waited for a call back.
 10. A supplier that I've heard say it's busy is never called again sooner than it asked.
 11. A quote given on a call back is weighed just like any other.
+12. Neither I nor a queued supplier ever waits for a call back that can't start before the deadline.
+13. A supplier whose call back is due in time is never given up early.
 
 ## Other rules
 - Words are separated by one or more spaces, which may also begin or end a line, so a line of spaces
@@ -33,6 +31,4 @@
 - Numbers in the file may have leading zeros.
 - Keywords aren't reserved, and a part may have the same name as a supplier.
 - A reply that no call can reach still has to be well formed.
-- A supplier whose call back would come at or after the deadline still keeps its slot until the
-  deadline, and is `late`.
 - There are no options: a lone `--help` names a file.
