@@ -114,6 +114,13 @@ fn pursue(policy: Policy, deadline: MonotonicTime, name: Str, parts: [Part]) -> 
     after call(_, _, _) returned :busy(wait) { has_seen_pass(wait) }
   }
 
+  // P6: nobody waits for a call back unless, since the answer, the clock has shown time for it.
+  claim before pause(_) {
+    after call(_, _, _) returned :busy(wait) {
+      any Clock.monotonic() returned now { now + wait < deadline }
+    }
+  }
+
   var calls = 0
   while not is_over(deadline) {
     calls += 1

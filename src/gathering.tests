@@ -204,9 +204,28 @@ test "R3 and R13: busy answers use up tries, and there's no wait after the last"
 }
 
 // The file can't give the last of these waits, but a real supplier may.
-test "R4 and R13: the deadline cancels a wait, and there's no call back" {
+test "R14: a call back that's due at or after the deadline frees its slot at once" {
   ran = run_exactly(policy(1s, slots: 1, tries: 2), [
     [:busy(100ms, each(900ms, 901ms, 10m, forever)), :quote(0ms, empty)],
+    [:quote(0ms, empty)],
+  ])
+  expect ran.outcomes == [outcome(:late, 1), outcome(:quoted(empty), 1)]
+  expect ran.starts == [("s0", 0ms), ("s1", 100ms)]
+  expect ran.took == 100ms
+}
+
+test "R14: a call back that's due just before the deadline keeps its slot" {
+  ran = run_exactly(policy(1s, slots: 1, tries: 2), [
+    [:busy(100ms, 899ms), :silent],
+    [:quote(0ms, empty)],
+  ])
+  expect ran.outcomes == [outcome(:late, 2), outcome(:unasked, 0)]
+  expect ran.starts == [("s0", 0ms), ("s0", 999ms)]
+}
+
+test "R14: the pause after a failure or a timeout keeps its slot, even past the deadline" {
+  ran = run_exactly(policy(1s, timeout: 900ms, slots: 1, tries: 2), [
+    [each(:failure(800ms), :failure(899ms), :silent, :busy(900ms, 10m))],
     [:quote(0ms, empty)],
   ])
   expect ran.outcomes == [outcome(:late, 1), outcome(:unasked, 0)]
@@ -286,8 +305,7 @@ test "R2: a timeout holds even if its timer hasn't fired" {
 
 test "R13: a busy answer is too late at the timeout, even if its timer hasn't fired" {
   limited = policy(1m, timeout: 500ms, slots: 1, tries: 2)
-  expect run_ahead_of_timers(limited, 499ms, :busy(10m))
-    == [outcome(:late, 1), outcome(:unasked, 0)]
+  expect run_ahead_of_timers(limited, 499ms, :busy(10m)) == [outcome(:late, 1), outcome(:late, 1)]
   expect run_ahead_of_timers(limited, each(500ms, 501ms), :busy(10m))
     == [outcome(:failed, 2), outcome(:failed, 2)]
 }
@@ -369,6 +387,14 @@ test "P3 and P4: gathering follows the timetable, and never exceeds its slots" (
   expect ran.most_at_once <= chosen.slots
   expect ran.starts.size == ran.outcomes.sum(ended => ended.calls)
   expect ran.starts.all(((_, time)) => time < chosen.deadline)
+}
+
+test "P6: a call back that can't come costs nobody else a moment" (seed: Int) {
+  (chosen, others) = random_scenario(seed, step: 100ms, most_tries: 4)
+  hopeless: List<Reply> = [:busy(0ms, chosen.deadline + each(0ms, 10m))]
+  ran = run_exactly(chosen, [hopeless] + others)
+  alone = run_exactly(chosen, others)
+  expect ran.outcomes[1..] == alone.outcomes and ran.took == alone.took
 }
 
 // Every time is a multiple of 200 ms, so R8 leaves only ties open, and lateness can't undo a tie.

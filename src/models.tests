@@ -5,7 +5,7 @@ import ./gathering { Outcome, Policy, Status }
 import ./order { Days, Part, Quote, Supplier, Waiting }
 import ./playback { Reply }
 
-// Works out R1 to R5 and R13 by arithmetic, and returns the outcomes and when gathering ends.
+// Works out R1 to R5, R13 and R14 by arithmetic, and returns the outcomes and when gathering ends.
 pub fn timetable(policy: Policy, replies: [List<Reply>]) -> (List<Outcome>, Duration) {
   var free_at = List.filled(policy.slots, 0ms), outcomes = List<Outcome>()
   for list in replies {
@@ -33,7 +33,12 @@ pub fn timetable(policy: Policy, replies: [List<Reply>]) -> (List<Outcome>, Dura
         break
       }
 
-      now += if delay < timeout and reply is :busy(_, wait) { wait } else { 200ms }
+      if delay < timeout and reply is :busy(_, wait) {
+        if now + wait >= policy.deadline { break }
+        now += wait
+      } else {
+        now += 200ms
+      }
     }
 
     free_at[0] = now
