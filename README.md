@@ -63,7 +63,11 @@ prints, after 700 ms,
     total 28500
 
 **Set `tries` to 2 or more for call backs.** Each call uses up a try, so a supplier that's busy on
-its last one is `failed`, and the default is one try.
+its last one is `failed`, whatever its wait, and the default is one try.
+
+Nobody waits for a call back that would start at or after the deadline. That supplier is `late` at
+once, and its slot goes to the next in line. A call back that's due before the deadline keeps its
+slot, however little time would remain.
 
 ## Counting the days
 A repair waits for its slowest part. These optional forms say when parts come, when they're needed

@@ -1,4 +1,4 @@
-// Asks the suppliers for quotes until the deadline (R1 to R5, and R13).
+// Asks the suppliers for quotes until the deadline (R1 to R5, R13 and R14).
 import tasks
 import ./order { Part, Quote, Supplier }
 import ./suppliers { Suppliers }
@@ -64,7 +64,7 @@ pub fn gather(policy: Policy, parts: [Part], suppliers: [Supplier]) -> List<Outc
   })
 }
 
-// Calls one supplier until it has quoted, it's out of tries or the deadline has come.
+// Calls one supplier until it has quoted, or it's out of tries or time.
 fn pursue(policy: Policy, deadline: MonotonicTime, name: Str, parts: [Part]) -> Outcome {
   // Every call goes to this supplier with the whole order, and there are at most `tries` of them.
   claim before Suppliers.ask(asked, ordered) { asked == name and ordered == parts }
@@ -95,9 +95,6 @@ fn pursue(policy: Policy, deadline: MonotonicTime, name: Str, parts: [Part]) -> 
   // A quote that beats its timeout ends the calls, and is only lost if time has run out.
   claim before call(_, _, _) { call never returned :quote(_) }
   claim if result.status is :failed { call never returned :quote(_) }
-  claim if result.status is :late | :unasked {
-    is_over(deadline) returned true or pause returned false
-  }
 
   // P5: that goes for a call back too, whatever answers and pauses came before it.
   claim if result.status is not :quoted(_) {
@@ -121,6 +118,13 @@ fn pursue(policy: Policy, deadline: MonotonicTime, name: Str, parts: [Part]) -> 
     }
   }
 
+  // P6: nobody is given up early, unless the clock has shown that its call back would be too late.
+  claim if result.status is :late | :unasked {
+    is_over(deadline) returned true
+      or pause returned false
+      or (result.calls < policy.tries and has_asked_to_wait_until(deadline))
+  }
+
   var calls = 0
   while not is_over(deadline) {
     calls += 1
@@ -128,6 +132,7 @@ fn pursue(policy: Policy, deadline: MonotonicTime, name: Str, parts: [Part]) -> 
     if is_over(deadline) { break }
     if heard is :quote(quote) { return Outcome { status: :quoted(quote), calls } }
     if calls == policy.tries { return Outcome { status: :failed, calls } }
+    if heard is :busy(wait) and Clock.monotonic() + wait >= deadline { break }
     if not pause(if heard is :busy(wait) { wait } else { retry_pause }) { break }
   }
 
@@ -139,6 +144,10 @@ fn pause(time: Duration) -> Bool { waits.sleep(time) }
 
 spec fn has_seen_time_left(deadline: MonotonicTime) -> Bool {
   any Clock.monotonic() returned now { now < deadline }
+}
+
+spec fn has_asked_to_wait_until(deadline: MonotonicTime) -> Bool {
+  last call returned :busy(wait) and any Clock.monotonic() returned now { now + wait >= deadline }
 }
 
 spec fn has_seen_pass(time: Duration) -> Bool {

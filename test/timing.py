@@ -45,7 +45,7 @@ check(
     at_least=1, under=1.2,
 )
 
-# R13: waits outlast the timeout, and the deadline cuts the longest one short.
+# R13 and R14: waits outlast the timeout, and nobody waits for one that outlasts the deadline.
 check(
     "busy",
     ["deadline 1500", "timeout 300", "tries 4", "part hood 1", "supplier acme 0", "supplier bolt 0",
@@ -54,7 +54,7 @@ check(
     0,
     ["supplier acme quoted 4", "supplier bolt late 1",
      "buy hood 1 acme 900", "delivery acme 0", "total 900"],
-    at_least=1.5, under=1.7,
+    at_least=1, under=1.2,
 )
 
 # Every limit at once, with 30 MB of replies. Every basket from one supplier ties.
