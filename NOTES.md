@@ -22,6 +22,7 @@ None.
 11. A quote given on a call back is weighed just like any other.
 12. Neither I nor a queued supplier ever waits for a call back that can't start before the deadline.
 13. A supplier whose call back is due in time is never given up early.
+14. A call that crashes costs me no more than a call that fails.
 
 ## Other rules
 - Words are separated by one or more spaces, which may also begin or end a line, so a line of spaces

@@ -350,6 +350,22 @@ test "R3: a call that breaks is a failure" with Suppliers = Stubborn {} {
   expect gather(policy(1m, tries: 3), wanted, numbered_suppliers(1)) == [outcome(:quoted(empty), 2)]
 }
 
+// The code for the first supplier crashes, while the others are still working on their quotes.
+type FirstCrashes {}
+
+FirstCrashes is Suppliers {
+  fn ask(self, name: Str, _parts: [Part]) -> Suppliers.ask {
+    if name == "s0" { panic("this supplier's code has a bug") }
+    if waits.sleep(1s) { :quote(hood_at(900)) } else { :canceled }
+  }
+}
+
+test "R15: one supplier's crash loses no other's quote" with Suppliers = FirstCrashes {} {
+  sim.allow_panics(2)
+  expect gather(policy(1m, slots: each(1, 12), tries: 2), wanted, numbered_suppliers(2))
+    == [outcome(:failed, 2), outcome(:quoted(hood_at(900)), 1)]
+}
+
 test "R4: once gathering is canceled, nobody is called" with Suppliers = Stubborn {} {
   expect tasks.limit_waits(0ms, () => gather(policy(1m), wanted, numbered_suppliers(1)))
     == [outcome(:unasked, 0)]
