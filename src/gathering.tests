@@ -52,6 +52,26 @@ Watcher is Suppliers {
   }
 }
 
+type Crash = by_panic | by_guard | in_helper_task
+
+// With a `crash`, each call crashes just as it would have failed, or returned from a cancel.
+type Crasher { crash: Crash? }
+
+Crasher is Suppliers {
+  fn ask(self, name: Str, parts: [Part]) -> Suppliers.ask {
+    answer = Suppliers.ask(name, parts)
+    if answer is :quote(_) | :busy(_) { return answer }
+    match @crash else return answer {
+      :by_panic => panic("this supplier's code has a bug")
+      :by_guard => quote_hood(-1)
+      :in_helper_task => tasks.map([-1], cents => quote_hood(cents))[0]
+    }
+  }
+}
+
+// A guard fails unless the price is within the limits.
+fn quote_hood(cents: Int) -> Suppliers.ask { :quote(hood_at(cents)) }
+
 data Run {
   outcomes: List<Outcome>,
   took: Duration,
@@ -60,7 +80,7 @@ data Run {
 }
 
 // Gathers from suppliers called s0, s1 and so on, each of which has a list of replies.
-fn run(policy: Policy, replies: [List<Reply>]) -> Run {
+fn run(policy: Policy, replies: [List<Reply>], crash: Crash? = none) -> Run {
   var script = Script()
   for at, list in replies {
     for reply in list { script.add("s{at}", reply) }
@@ -68,7 +88,7 @@ fn run(policy: Policy, replies: [List<Reply>]) -> Run {
 
   with Traffic = CallLog {}, Replies = take script, Suppliers = Player {} {
     start = Clock.monotonic()
-    outcomes = with Suppliers = Watcher {} {
+    outcomes = with Suppliers = Watcher {}, Suppliers = Crasher { crash } {
       gather(policy, wanted, numbered_suppliers(replies.size))
     }
 
@@ -81,9 +101,9 @@ fn run(policy: Policy, replies: [List<Reply>]) -> Run {
   }
 }
 
-fn run_exactly(policy: Policy, replies: [List<Reply>]) -> Run {
+fn run_exactly(policy: Policy, replies: [List<Reply>], crash: Crash? = none) -> Run {
   sim.set_max_delay(0ms)
-  run(policy, replies)
+  run(policy, replies, crash)
 }
 
 test "R1: free slots are taken in order, and a slot is held through a pause" {
@@ -422,6 +442,15 @@ test "R8: late timers change no outcome, and never add up to 200 ms" (seed: Int)
   ran = run_with_late_timers(chosen, replies)
   expect ran.outcomes == outcomes
   expect due <= ran.took < due + 200ms
+}
+
+test "P7: calls that crash follow the timetable of calls that fail" (seed: Int, crash: Crash) {
+  (chosen, replies) = random_scenario(seed, step: 100ms, most_tries: each(1, 4, 10))
+  sim.allow_panics(replies.size * chosen.tries)
+  ran = run_exactly(chosen, replies, crash)
+  expect (ran.outcomes, ran.took) == timetable(chosen, replies)
+  expect ran.most_at_once <= chosen.slots
+  expect ran.starts.size == ran.outcomes.sum(ended => ended.calls)
 }
 
 test "P3 and P4: whatever the order of tasks, slots hold and late quotes don't count" {
