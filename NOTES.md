@@ -1,7 +1,9 @@
 # Notes
 
 ## Open questions about the spec
-None.
+- Does rule 14 have to cover a crash partway through a change to state that real suppliers' calls
+  share? Stet ends the program then, so README.md tells their author to keep risky code out of such
+  changes. Covering it would take a process for each call, which the spec's Reach doesn't allow.
 
 ## Rules that must always hold
 1. I'm never sold a part that arrives after I need it, and I get a basket whenever every part has a

@@ -35,9 +35,14 @@ A file that's too big for memory ends it with 102.
 
 To use real suppliers, provide the `Suppliers` port (src/suppliers.stet) in main, in place of the
 player in src/playback.stet. A call has to return once it's canceled: one that doesn't keeps its
-slot and holds up the exit, though its quote won't count. A call that breaks counts as a failure. A
-busy supplier's call returns `:busy(wait)` as soon as it has that answer, and gathering does the
-waiting.
+slot and holds up the exit, though its quote won't count. A busy supplier's call returns
+`:busy(wait)` as soon as it has that answer, and gathering does the waiting.
+
+A call that breaks or crashes is an ordinary failure: it uses a try, and other calls carry on.
+Standard error says whose call crashed, and where. That covers a panic, even in a task that the call
+started, and running out of stack. But Stet ends the whole program if a panic comes partway through
+a change to state that calls share, in a shared type's `edit self` method or an `atomic` block. So
+keep whatever could crash, such as reading a supplier's answer, out of those.
 
 ## Busy suppliers
 `reply acme 100 busy 500` says that Acme answers after 100 ms with no prices, and asks to be called

@@ -47,11 +47,7 @@ pub fn gather(policy: Policy, parts: [Part], suppliers: [Supplier]) -> List<Outc
 
   // Nobody is held to prices that it didn't give, such as another supplier's.
   claim every at, outcome in result {
-    if outcome.status is :quoted(quote) {
-      any Suppliers.ask(name, _) returned :quote(given) {
-        name == suppliers[at].name and identical(given, quote)
-      }
-    }
+    if outcome.status is :quoted(quote) { has_given(suppliers[at].name, quote) }
   }
 
   deadline = Clock.monotonic() + policy.deadline
@@ -70,12 +66,13 @@ fn pursue(policy: Policy, deadline: MonotonicTime, name: Str, parts: [Part]) -> 
   claim before Suppliers.ask(asked, ordered) { asked == name and ordered == parts }
   claim Suppliers.ask.calls.size <= policy.tries
 
-  // The outcome says what happened.
-  claim result.calls == Suppliers.ask.calls.size
+  // The outcome says what happened. A call counts even if it's stopped before it reaches the port.
+  claim result.calls == ask.calls.size
+  claim result.calls == Suppliers.ask.calls.size or log_stop called
   claim (result.status is :unasked) == (result.calls == 0)
   claim if result.status is :failed { result.calls == policy.tries }
   claim if result.status is :quoted(quote) {
-    last Suppliers.ask(name) returned :quote(given) and identical(given, quote)
+    has_given(name, quote) and last ask(name) returned :quote(given) and identical(given, quote)
   }
 
   // R4: before each call, the clock has shown time left since the last answer or pause.
@@ -142,6 +139,10 @@ fn pursue(policy: Policy, deadline: MonotonicTime, name: Str, parts: [Part]) -> 
 // Returns false if the pause was cut short.
 fn pause(time: Duration) -> Bool { waits.sleep(time) }
 
+spec fn has_given(name: Str, quote: Quote) -> Bool {
+  any Suppliers.ask(asked, _) returned :quote(given) { asked == name and identical(given, quote) }
+}
+
 spec fn has_seen_time_left(deadline: MonotonicTime) -> Bool {
   any Clock.monotonic() returned now { now < deadline }
 }
@@ -162,22 +163,24 @@ fn is_over(deadline: MonotonicTime) -> Bool { tasks.is_canceled() or Clock.monot
 // Hears a quote or a busy answer only if it came strictly before the timeout.
 fn call(timeout: Duration, name: Str, parts: [Part]) -> Heard {
   // It asks once, with no pause, so what `pursue` saw before and after this holds for the asking.
-  claim Suppliers.ask.calls.size == 1
+  claim ask.calls.size == 1
+  claim never uses Suppliers except [ask]
   claim never uses pause
 
   // The clock is read on both sides of the call, and the difference decides.
   claim before Suppliers.ask(_, _) { read_stopwatch.calls.size == 1 }
-  claim (result is :quote(_)) == (Suppliers.ask returned :quote(_) and has_beaten(timeout))
-  claim (result is :busy(_)) == (Suppliers.ask returned :busy(_) and has_beaten(timeout))
+  claim (result is :quote(_)) == (ask returned :quote(_) and has_beaten(timeout))
+  claim (result is :busy(_)) == (ask returned :busy(_) and has_beaten(timeout))
   claim if result is not :nothing {
-    after Suppliers.ask(_, _) returned _ { read_stopwatch called }
+    after ask(_, _) returned _ { read_stopwatch called }
   }
 
-  // The wait is the one that the supplier asked for.
-  claim if result is :busy(wait) { last Suppliers.ask returned :busy(asked) and asked == wait }
+  // The prices or the wait are the ones that the supplier gave.
+  claim if result is :quote(quote) { has_given(name, quote) }
+  claim if result is :busy(wait) { last ask returned :busy(asked) and asked == wait }
 
   start = read_stopwatch()
-  answer = waits.cancel_after(timeout, () => Suppliers.ask(name, parts))
+  answer = waits.cancel_after(timeout, () => ask(name, parts))
 
   // A supplier can still answer after it was canceled.
   if read_stopwatch() - start >= timeout { return :nothing }
@@ -187,6 +190,21 @@ fn call(timeout: Duration, name: Str, parts: [Part]) -> Heard {
     :failed | :timed_out | :canceled | :malformed => :nothing
   }
 }
+
+// R15: a crash in a supplier's code ends only this call, which has then failed.
+fn ask(name: Str, parts: [Part]) -> Suppliers.ask {
+  // The answer is the supplier's own, unless the call was stopped.
+  claim Suppliers.ask.calls.size <= 1
+  claim log_stop called or any Suppliers.ask(_, _) returned given { identical(given, result) }
+  claim if log_stop called { result is :failed }
+
+  tasks.isolated(() => Suppliers.ask(name, parts)) catch tasks.StopReport(report) {
+    log_stop(name, report.reason)
+    :failed
+  }
+}
+
+fn log_stop(name: Str, reason: tasks.StopReason) { Log.line("the call to {name} broke: {reason}") }
 
 spec fn has_beaten(timeout: Duration) -> Bool {
   read_stopwatch.calls is [first, second]
