@@ -33,6 +33,11 @@ It exits with 0 for a basket, 3 if parts are missing or slow, 2 for wrong argume
 file, 1 if the file can't be read, and 101 if the output can't be written (141 for a closed pipe).
 A file that's too big for memory ends it with 102.
 
+**The file must be complete before the run starts.** It's taken as it's read, and one that's cut
+short can look whole: `hood=28000` becomes `hood=28`, or a last line of `need 2` is lost. Put
+`deadline` last, and the file is refused if it's cut anywhere before that line. A cut inside the
+deadline's own number still passes, as a shorter deadline.
+
 To use real suppliers, provide the `Suppliers` port (src/suppliers.stet) in main, in place of the
 player in src/playback.stet. A call has to return once it's canceled: one that doesn't keeps its
 slot and holds up the exit, though its quote won't count. A busy supplier's call returns

@@ -750,6 +750,44 @@ test "a repeated part is malformed" with scenarios {
   )
 }
 
+test "the deadline may come last, with no newline after it" with scenarios {
+  expect_answer(
+    """
+      part hood 1
+      supplier acme 0
+      supplier bolt 0
+      reply acme 0 busy 500
+      reply acme 0 quote hood=100
+      reply bolt 0 quote hood=900
+      deadline 3000
+      """,
+    took: 0ms,
+    exit_code: 0,
+    """
+      supplier acme failed 1
+      supplier bolt quoted 1
+      buy hood 1 bolt 900
+      delivery bolt 0
+      total 900
+      """,
+  )
+}
+
+test "a file that's cut inside a price, and so loses its deadline, is malformed" with scenarios {
+  expect_refusal(
+    "s.txt",
+    """
+      part hood 1
+      supplier acme 0
+      supplier bolt 0
+      reply bolt 0 quote hood=900
+      reply acme 0 quote hood=28
+      """,
+    2,
+    "malformed: there's no deadline",
+  )
+}
+
 test "an empty file is malformed" with scenarios {
   expect_refusal("s.txt", "", 2, "malformed: there's no deadline")
 }

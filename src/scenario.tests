@@ -203,3 +203,9 @@ test "a damaged file is read or refused, and nothing panics" (position: u16, new
   if new_byte is some(byte) { contents[at] = byte } else { contents.truncate(at) }
   expect problem_in(contents) is not none or parse(contents).parts.size == 1
 }
+
+test "a file whose deadline comes last is refused if it's cut anywhere before that line" {
+  lines = "part hood 1\nsupplier acme 0\nreply acme 0 quote hood=28000@30\nneed 2\n"
+  expect parse("{lines}deadline 3000").policy.deadline == 3s
+  for size in 0..=lines.size { expect parse(lines.bytes[..size]) fails Malformed { .. } }
+}
