@@ -38,6 +38,10 @@ short can look whole: `hood=28000` becomes `hood=28`, or a last line of `need 2`
 `deadline` last, and the file is refused if it's cut anywhere before that line. A cut inside the
 deadline's own number still passes, as a shorter deadline.
 
+**The deadline is firm, even on a busy machine.** While the machine keeps up, a quote counts if it's
+due 200 ms before the deadline and its timeout. Load or a stall can make a punctual supplier `late`
+or `unasked`, or time its call out, and you may then get a dearer basket, or none.
+
 To use real suppliers, provide the `Suppliers` port (src/suppliers.stet) in main, in place of the
 player in src/playback.stet. A call has to return once it's canceled: one that doesn't keeps its
 slot and holds up the exit, though its quote won't count. A busy supplier's call returns
@@ -173,7 +177,7 @@ gathering calls suppliers, sleeps or starts tasks, so none of those delays the e
   a clock that's ahead of its timers.
 - That late timers don't add up to 200 ms (R8), with every simulated timer firing 0.5% late.
   slow/drift.py tries the longest chain of waits on a real clock, and is run by hand. A machine
-  that stalls can still lose a quote.
+  that's loaded or stalls can still lose a quote.
 - That the parser reads each line rightly, prices and waits included, and refuses just the malformed
   files.
 - That choosing takes under two seconds with 12 suppliers, 200 parts and every lead time in use
