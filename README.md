@@ -120,7 +120,7 @@ With `part hood 1 need 2`, neither offer is usable, so there's no basket. The `s
 then followed by `slow hood bolt 3 30000`, the soonest offer, so that you know whom to ring.
 
 ## What's proved
-P1 to P5 and R8 are the names of rules in SPEC.md.
+P1 to P7 and R8 are the names of rules in SPEC.md.
 
 **Choosing the basket** (src/chooser.stet and src/baskets.stet), for any order and quotes within the
 limits:
@@ -138,8 +138,9 @@ limits:
 
 **Gathering quotes** (src/gathering.stet), whatever the suppliers answer:
 - Only the declared suppliers are called, and every call carries the whole order.
-- Nobody is called more than `tries` times, and the count of calls is exact. A `failed` supplier has
-  used all its tries without a quote in time, and an `unasked` one was never called.
+- Nobody is called more than `tries` times, and the count of calls started is exact, crashed ones
+  included. A `failed` supplier has used all its tries without a quote in time, and an `unasked` one
+  was never called.
 - The deadline is checked before every call, and nobody is called once it's seen to have passed.
 - A quote counts only if it beat both its timeout and the deadline. A `quoted` supplier's prices are
   the ones that it gave in its last call.
@@ -147,11 +148,17 @@ limits:
   finds that time has run out (P5).
 - A busy answer is heard exactly when it beats its timeout. That supplier is then never called again
   sooner than it asked (P5).
+- A wait for a call back only begins if the clock, read after the busy answer, shows that it's due
+  to end before the deadline (P6).
+- A supplier is only `late` or `unasked` if the deadline has passed, gathering was canceled or its
+  pause cut short, or it had tries left and the clock showed that its call back couldn't start
+  before the deadline (P6).
 
 These proofs don't show that a call is ever made. So it's only tested that each supplier is called,
-that a busy one is called back, and that nobody is given up too soon. It's also only tested that a
-retry waits 200 ms after a failure or a timeout, and that the deadline runs from the start of
-gathering.
+that a busy one is called back, and that nothing cancels gathering or a pause too soon. It's also
+only tested that a retry waits 200 ms after a failure or a timeout, and that the deadline runs from
+the start of gathering. A call that's reported as crashed gives no answer, and it's only tested that
+no other call is reported so.
 
 **Reading the file** (src/scenario.stet), for any file that fits in memory:
 - The parser always ends, without a panic.
@@ -172,9 +179,11 @@ gathering calls suppliers, sleeps or starts tasks, so none of those delays the e
 
 ## What's only tested
 - When things happen in gathering: slots (P3) and their order, keeping one through a pause or a
-  wait, ending those on time, cancelling at a timeout or the deadline, and ending promptly (P4).
-  It's compared with a timetable worked out by arithmetic, on a simulated clock, and is also run on
-  a clock that's ahead of its timers.
+  wait, ending those on time, freeing a slot at once when a call back can't come, cancelling at a
+  timeout or the deadline, and ending promptly (P4). It's compared with a timetable worked out by
+  arithmetic, on a simulated clock, and is also run on a clock that's ahead of its timers.
+- That a crash costs no more than a failure (P7): gathering follows the same timetable when calls
+  crash where they would have failed or been canceled.
 - That late timers don't add up to 200 ms (R8), with every simulated timer firing 0.5% late.
   slow/drift.py tries the longest chain of waits on a real clock, and is run by hand. A machine
   that's loaded or stalls can still lose a quote.
