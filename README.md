@@ -31,7 +31,8 @@ prints
 
 It exits with 0 for a basket, 3 if parts are missing or slow, 2 for wrong arguments or a malformed
 file, 1 if the file can't be read, and 101 if the output can't be written (141 for a closed pipe).
-A file that's too big for memory ends it with 102.
+The file is read whole, so 1 GB of replies takes 1 GB of memory, and a file that's too big for
+memory ends it with 102.
 
 **The file must be complete before the run starts.** It's taken as it's read, and one that's cut
 short can look whole: `hood=28000` becomes `hood=28`, or a last line of `need 2` is lost. Put
