@@ -800,6 +800,158 @@ test "there has to be exactly one argument" with scenarios {
   expect_refusal(each("", "s.txt s.txt"), "deadline 1\npart hood 1\n", 2, "usage: quotes SCENARIO")
 }
 
+test "extra spaces, CRLF and leading zeros don't reach the output" with scenarios {
+  expect_answer(
+    "  deadline   02000 \r\n\r\npart hood 002\r\n   \r\n"
+      + "supplier acme 0050 days 01\r\nreply  acme 000 quote  hood=0900\r\n",
+    took: 0ms,
+    exit_code: 0,
+    """
+      supplier acme quoted 1
+      buy hood 2 acme 1800
+      delivery acme 50
+      arrives hood 1
+      ready 1 0
+      total 1850
+      """,
+  )
+}
+
+test "an empty quote counts, so its supplier isn't called again" with scenarios {
+  expect_answer(
+    """
+      deadline 3000
+      tries 3
+      part hood 1
+      supplier acme 0
+      reply acme 0 quote
+      reply acme 0 quote hood=900
+      """,
+    took: 0ms,
+    exit_code: 3,
+    """
+      supplier acme quoted 1
+      missing hood
+      """,
+  )
+}
+
+test "a keyword may be a name or an ID, and case matters" with scenarios {
+  expect_answer(
+    """
+      deadline 2000
+      part need 1 need 2
+      part Need 3
+      supplier days 10 days 2
+      supplier need 20
+      reply days 0 quote need=100 Need=90
+      reply need 0 quote need=1@3 Need=50
+      """,
+    took: 0ms,
+    exit_code: 0,
+    """
+      supplier days quoted 1
+      supplier need quoted 1
+      buy need 1 days 100
+      buy Need 3 need 150
+      delivery days 10
+      delivery need 20
+      arrives need 2
+      ready 2 0
+      total 280
+      """,
+  )
+}
+
+test "the greatest amounts add up exactly" with scenarios {
+  expect_answer(
+    """
+      deadline 600000
+      waiting 100000000 0
+      part hood 1000
+      part door 1000
+      supplier acme 100000000 days 365
+      reply acme 0 quote hood=100000000 door=100000000@0
+      """,
+    took: 0ms,
+    exit_code: 0,
+    """
+      supplier acme quoted 1
+      buy hood 1000 acme 100000000000
+      buy door 1000 acme 100000000000
+      delivery acme 100000000
+      arrives hood 365
+      ready 365 36500000000
+      total 236600000000
+      """,
+  )
+}
+
+test "the last free day costs nothing, and the next one is paid for" with scenarios {
+  expect_answer(
+    """
+      deadline 2000
+      waiting 4000 3
+      part hood 1
+      supplier acme 0
+      supplier bolt 0
+      supplier cole 0
+      reply acme 0 quote hood=30000
+      reply bolt 0 quote hood=29999@3
+      reply cole 0 quote hood=25999@4
+      """,
+    took: 0ms,
+    exit_code: 0,
+    """
+      supplier acme quoted 1
+      supplier bolt quoted 1
+      supplier cole quoted 1
+      buy hood 1 bolt 29999
+      delivery bolt 0
+      arrives hood 3
+      ready 3 0
+      total 29999
+      """,
+  )
+}
+
+test "a tie between slow offers goes to the preferred supplier, whatever its fee" with scenarios {
+  expect_answer(
+    """
+      deadline 2000
+      need 0
+      part lamp 2
+      supplier acme 9000 days 1
+      supplier bolt 0
+      reply acme 300 quote lamp=700
+      reply bolt 0 quote lamp=700@1
+      """,
+    took: 300ms,
+    exit_code: 3,
+    """
+      supplier acme quoted 1
+      supplier bolt quoted 1
+      slow lamp acme 1 1400
+      """,
+  )
+}
+
+test "a reply that's never played still has to follow the parts that it names" with scenarios {
+  expect_refusal(
+    "s.txt",
+    """
+      deadline 2000
+      part hood 1
+      supplier acme 0
+      reply acme 0 quote hood=900
+      reply acme 0 quote lamp=50
+      part lamp 1
+      """,
+    2,
+    "malformed: line 5: a part has to be declared before it's quoted",
+  )
+}
+
 // A scenario whose parts are called p0, p1 and so on, and whose suppliers are s0, s1 and so on.
 data Sketch {
   policy: Policy,
