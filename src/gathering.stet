@@ -4,10 +4,11 @@ import ./order { Part, Quote, Supplier }
 import ./suppliers { Suppliers }
 import ./waits
 
+pub const max_slots = 12
 pub const max_tries = 10
 const retry_pause = 200ms
 
-pub type Slots = Int where 1 <= it <= 12
+pub type Slots = Int where 1 <= it <= max_slots
 pub type Tries = Int where 1 <= it <= max_tries
 
 pub data Policy { deadline: Duration, timeout: Duration?, slots: Slots, tries: Tries }

@@ -1,5 +1,5 @@
 // Reads a scenario file, and refuses any breach of its form.
-import ./gathering { Policy, Slots, Tries, max_tries }
+import ./gathering { Policy, Slots, Tries, max_slots, max_tries }
 import ./order {
   Cents, Days, Part, Price, Quantity, Quote, Supplier, Waiting, max_parts, max_suppliers,
 }
@@ -182,7 +182,12 @@ fn Draft.finish(take self) -> Scenario fails Problem {
   deadline = @deadline else fail :no_deadline
   if @parts.is_empty() { fail :no_parts }
   Scenario {
-    policy: Policy { deadline, timeout: @timeout, slots: @slots else 12, tries: @tries else 1 },
+    policy: Policy {
+      deadline,
+      timeout: @timeout,
+      slots: @slots else max_slots,
+      tries: @tries else 1,
+    },
     parts: @parts.values(),
     suppliers: @suppliers.values(),
     need: @need,
