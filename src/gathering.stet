@@ -1,4 +1,12 @@
-// Asks the suppliers for quotes until the deadline (R1 to R5, R13 and R14).
+// Asks the suppliers for quotes until the deadline (R1 to R5, and R13 to R15).
+//
+// Each layer adds one thing to the one below it:
+//
+//   gather         shares the slots among the suppliers, and sets the deadline
+//   pursue         calls one supplier as often as it takes
+//   timed_call     gives one call its timeout
+//   isolated_call  turns a crash into a failure
+//   Suppliers.ask  is the supplier's own code
 import tasks
 import ./order { Part, Quote, Supplier }
 import ./suppliers { Suppliers }
@@ -67,51 +75,54 @@ fn pursue(policy: Policy, deadline: MonotonicTime, name: Str, parts: [Part]) -> 
   claim before Suppliers.ask(asked, ordered) { asked == name and ordered == parts }
   claim Suppliers.ask.calls.size <= policy.tries
 
-  // The outcome says what happened. A call counts even if it's stopped before it reaches the port.
-  claim result.calls == ask.calls.size
-  claim result.calls == Suppliers.ask.calls.size or log_stop called
+  // The outcome says what happened. A call counts even if it crashes before it reaches the port.
+  claim result.calls == isolated_call.calls.size
+  claim result.calls == Suppliers.ask.calls.size or report_crash called
   claim (result.status is :unasked) == (result.calls == 0)
   claim if result.status is :failed { result.calls == policy.tries }
   claim if result.status is :quoted(quote) {
-    has_given(name, quote) and last ask(name) returned :quote(given) and identical(given, quote)
+    has_given(name, quote)
+      and last isolated_call(name) returned :quote(given)
+      and identical(given, quote)
   }
 
   // R4: before each call, the clock has shown time left since the last answer or pause.
-  claim before call(_, _, _) {
+  claim before timed_call(_, _, _) {
     has_seen_time_left(deadline)
-      and (after call(_, _, _) returned _ { has_seen_time_left(deadline) })
+      and (after timed_call(_, _, _) returned _ { has_seen_time_left(deadline) })
       and (after pause(_) returned _ { has_seen_time_left(deadline) })
   }
 
   // R2: a quote counts only if it beat its timeout, and the clock showed time left after it came.
-  claim never uses Suppliers except [call]
-  claim before call(timeout, _, _) { timeout == (policy.timeout else forever) }
+  claim never uses Suppliers except [timed_call]
+  claim before timed_call(timeout, _, _) { timeout == (policy.timeout else forever) }
   claim if result.status is :quoted(_) {
-    last call returned :quote(_) and after call(_, _, _) returned _ { has_seen_time_left(deadline) }
+    last timed_call returned :quote(_)
+      and after timed_call(_, _, _) returned _ { has_seen_time_left(deadline) }
   }
 
   // A quote that beats its timeout ends the calls, and is only lost if time has run out.
-  claim before call(_, _, _) { call never returned :quote(_) }
-  claim if result.status is :failed { call never returned :quote(_) }
+  claim before timed_call(_, _, _) { timed_call never returned :quote(_) }
+  claim if result.status is :failed { timed_call never returned :quote(_) }
 
   // P5: that goes for a call back too, whatever answers and pauses came before it.
   claim if result.status is not :quoted(_) {
-    after call(_, _, _) returned :quote(_) { is_over(deadline) returned true }
+    after timed_call(_, _, _) returned :quote(_) { is_over(deadline) returned true }
   }
 
   // R3 and R13: a pause is as long as the answer just before it asked, or else 200 ms.
   claim before pause(time) {
-    last call returned heard and time == if heard is :busy(wait) { wait } else { 200ms }
+    last timed_call returned heard and time == if heard is :busy(wait) { wait } else { 200ms }
   }
 
   // P5: after a busy answer, the clock has moved on by the whole wait before any other call.
-  claim before call(_, _, _) {
-    after call(_, _, _) returned :busy(wait) { has_seen_pass(wait) }
+  claim before timed_call(_, _, _) {
+    after timed_call(_, _, _) returned :busy(wait) { has_seen_pass(wait) }
   }
 
   // P6: nobody waits for a call back unless, since the answer, the clock has shown time for it.
   claim before pause(_) {
-    after call(_, _, _) returned :busy(wait) {
+    after timed_call(_, _, _) returned :busy(wait) {
       any Clock.monotonic() returned now { now + wait < deadline }
     }
   }
@@ -126,7 +137,7 @@ fn pursue(policy: Policy, deadline: MonotonicTime, name: Str, parts: [Part]) -> 
   var calls = 0
   while not is_over(deadline) {
     calls += 1
-    heard = call(policy.timeout else forever, name, parts)
+    heard = timed_call(policy.timeout else forever, name, parts)
     if is_over(deadline) { break }
     if heard is :quote(quote) { return Outcome { status: :quoted(quote), calls } }
     if calls == policy.tries { return Outcome { status: :failed, calls } }
@@ -137,7 +148,8 @@ fn pursue(policy: Policy, deadline: MonotonicTime, name: Str, parts: [Part]) -> 
   Outcome { status: if calls == 0 { :unasked } else { :late }, calls }
 }
 
-// Returns false if the pause was cut short.
+// Returns false if the pause was cut short. Timers and suppliers sleep too, so the claims need this
+// name to pick out the sleeps that come between calls.
 fn pause(time: Duration) -> Bool { waits.sleep(time) }
 
 spec fn has_given(name: Str, quote: Quote) -> Bool {
@@ -149,7 +161,8 @@ spec fn has_seen_time_left(deadline: MonotonicTime) -> Bool {
 }
 
 spec fn has_asked_to_wait_until(deadline: MonotonicTime) -> Bool {
-  last call returned :busy(wait) and any Clock.monotonic() returned now { now + wait >= deadline }
+  last timed_call returned :busy(wait)
+    and any Clock.monotonic() returned now { now + wait >= deadline }
 }
 
 spec fn has_seen_pass(time: Duration) -> Bool {
@@ -162,26 +175,26 @@ spec fn has_seen_pass(time: Duration) -> Bool {
 fn is_over(deadline: MonotonicTime) -> Bool { tasks.is_canceled() or Clock.monotonic() >= deadline }
 
 // Hears a quote or a busy answer only if it came strictly before the timeout.
-fn call(timeout: Duration, name: Str, parts: [Part]) -> Heard {
+fn timed_call(timeout: Duration, name: Str, parts: [Part]) -> Heard {
   // It asks once, with no pause, so what `pursue` saw before and after this holds for the asking.
-  claim ask.calls.size == 1
-  claim never uses Suppliers except [ask]
+  claim isolated_call.calls.size == 1
+  claim never uses Suppliers except [isolated_call]
   claim never uses pause
 
   // The clock is read on both sides of the call, and the difference decides.
   claim before Suppliers.ask(_, _) { read_stopwatch.calls.size == 1 }
-  claim (result is :quote(_)) == (ask returned :quote(_) and has_beaten(timeout))
-  claim (result is :busy(_)) == (ask returned :busy(_) and has_beaten(timeout))
+  claim (result is :quote(_)) == (isolated_call returned :quote(_) and has_beaten(timeout))
+  claim (result is :busy(_)) == (isolated_call returned :busy(_) and has_beaten(timeout))
   claim if result is not :nothing {
-    after ask(_, _) returned _ { read_stopwatch called }
+    after isolated_call(_, _) returned _ { read_stopwatch called }
   }
 
   // The prices or the wait are the ones that the supplier gave.
   claim if result is :quote(quote) { has_given(name, quote) }
-  claim if result is :busy(wait) { last ask returned :busy(asked) and asked == wait }
+  claim if result is :busy(wait) { last isolated_call returned :busy(asked) and asked == wait }
 
   start = read_stopwatch()
-  answer = waits.cancel_after(timeout, () => ask(name, parts))
+  answer = waits.cancel_after(timeout, () => isolated_call(name, parts))
 
   // A supplier can still answer after it was canceled.
   if read_stopwatch() - start >= timeout { return :nothing }
@@ -193,19 +206,23 @@ fn call(timeout: Duration, name: Str, parts: [Part]) -> Heard {
 }
 
 // R15: a crash in a supplier's code ends only this call, which has then failed.
-fn ask(name: Str, parts: [Part]) -> Suppliers.ask {
-  // The answer is the supplier's own, unless the call was stopped.
+fn isolated_call(name: Str, parts: [Part]) -> Suppliers.ask {
+  // The answer is the supplier's own, unless the call crashed.
   claim Suppliers.ask.calls.size <= 1
-  claim log_stop called or any Suppliers.ask(_, _) returned given { identical(given, result) }
-  claim if log_stop called { result is :failed }
+  claim report_crash called or any Suppliers.ask(_, _) returned given { identical(given, result) }
+  claim if report_crash called { result is :failed }
 
   tasks.isolated(() => Suppliers.ask(name, parts)) catch tasks.StopReport(report) {
-    log_stop(name, report.reason)
+    report_crash(name, report.reason)
     :failed
   }
 }
 
-fn log_stop(name: Str, reason: tasks.StopReason) { Log.line("the call to {name} broke: {reason}") }
+// The claims know that a call crashed by `report_crash called`. A line in the log wouldn't tell
+// them, since a supplier's code may log too.
+fn report_crash(name: Str, reason: tasks.StopReason) {
+  Log.line("the call to {name} broke: {reason}")
+}
 
 spec fn has_beaten(timeout: Duration) -> Bool {
   read_stopwatch.calls is [first, second]
