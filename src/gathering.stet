@@ -12,6 +12,8 @@ import ./order { Part, Quote, Supplier }
 import ./suppliers { Suppliers }
 import ./waits
 
+part call_history
+
 pub const max_slots = 12
 pub const max_tries = 10
 const retry_pause = 200ms
@@ -152,25 +154,6 @@ fn pursue(policy: Policy, deadline: MonotonicTime, name: Str, parts: [Part]) -> 
 // name to pick out the sleeps that come between calls.
 fn pause(time: Duration) -> Bool { waits.sleep(time) }
 
-spec fn has_given(name: Str, quote: Quote) -> Bool {
-  any Suppliers.ask(asked, _) returned :quote(given) { asked == name and identical(given, quote) }
-}
-
-spec fn has_seen_time_left(deadline: MonotonicTime) -> Bool {
-  any Clock.monotonic() returned now { now < deadline }
-}
-
-spec fn has_asked_to_wait_until(deadline: MonotonicTime) -> Bool {
-  last timed_call returned :busy(wait)
-    and any Clock.monotonic() returned now { now + wait >= deadline }
-}
-
-spec fn has_seen_pass(time: Duration) -> Bool {
-  any Clock.monotonic() returned start {
-    any Clock.monotonic() returned now { now >= start + time }
-  }
-}
-
 // A timer may fire a little late, so the clock has a say too.
 fn is_over(deadline: MonotonicTime) -> Bool { tasks.is_canceled() or Clock.monotonic() >= deadline }
 
@@ -222,13 +205,6 @@ fn isolated_call(name: Str, parts: [Part]) -> Suppliers.ask {
 // them, since a supplier's code may log too.
 fn report_crash(name: Str, reason: tasks.StopReason) {
   Log.line("the call to {name} broke: {reason}")
-}
-
-spec fn has_beaten(timeout: Duration) -> Bool {
-  read_stopwatch.calls is [first, second]
-    and first.result is some(sent)
-    and second.result is some(received)
-    and received - sent < timeout
 }
 
 // These readings time a call. A timer or a supplier may read the clock too, and those don't count.
