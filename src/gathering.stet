@@ -30,6 +30,9 @@ pub data Outcome { status: Status, calls: Int }
 // What a call gave before its timeout. A failure and a timeout both give nothing.
 type Heard = quote(Quote) | busy(wait: Duration) | nothing
 
+// What follows a call.
+type Step = end(Status) | call_again(after: Duration)
+
 // A supplier that isn't quoted has no prices that count.
 pub fn Outcome.counted_quote(self) -> Quote {
   if @status is :quoted(quote) { quote } else { Quote {} }
@@ -136,18 +139,36 @@ fn pursue(policy: Policy, deadline: MonotonicTime, name: Str, parts: [Part]) -> 
       or (result.calls < policy.tries and has_asked_to_wait_until(deadline))
   }
 
+  if is_over(deadline) { return Outcome { status: :unasked, calls: 0 } }
+
   var calls = 0
-  while not is_over(deadline) {
+  loop {
+    invariant calls == Suppliers.ask.calls.size or report_crash called
+
     calls += 1
     heard = timed_call(policy.timeout else forever, name, parts)
-    if is_over(deadline) { break }
-    if heard is :quote(quote) { return Outcome { status: :quoted(quote), calls } }
-    if calls == policy.tries { return Outcome { status: :failed, calls } }
-    if heard is :busy(wait) and Clock.monotonic() + wait >= deadline { break }
-    if not pause(if heard is :busy(wait) { wait } else { retry_pause }) { break }
-  }
+    time = match next_step(heard, deadline, is_last_try: calls == policy.tries) {
+      :end(status) => return Outcome { status, calls }
+      :call_again(after) => after
+    }
 
-  Outcome { status: if calls == 0 { :unasked } else { :late }, calls }
+    // R4: the deadline may cut the pause short, or come just as it ends.
+    if not pause(time) or is_over(deadline) { return Outcome { status: :late, calls } }
+  }
+}
+
+fn next_step(take heard: Heard, deadline: MonotonicTime, is_last_try: Bool) -> Step {
+  // R2 and R4: once time has run out, no answer counts.
+  if is_over(deadline) { return :end(:late) }
+
+  match take heard {
+    :quote(quote) => :end(:quoted(quote))
+    :nothing | :busy(_) if is_last_try => :end(:failed)
+    :nothing => :call_again(after: retry_pause)
+    // R14: nobody waits for a call back that can't start before the deadline.
+    :busy(wait) if Clock.monotonic() + wait >= deadline => :end(:late)
+    :busy(wait) => :call_again(after: wait)
+  }
 }
 
 // Returns false if the pause was cut short. Timers and suppliers sleep too, so the claims need this
