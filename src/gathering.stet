@@ -76,67 +76,36 @@ pub fn gather(policy: Policy, parts: [Part], suppliers: [Supplier]) -> List<Outc
 
 // Calls one supplier until it has quoted, or it's out of tries or time.
 fn pursue(policy: Policy, deadline: MonotonicTime, name: Str, parts: [Part]) -> Outcome {
-  // Every call goes to this supplier with the whole order, and there are at most `tries` of them.
+  // How it calls: always this supplier, with the whole order and the policy's timeout.
+  claim never uses Suppliers except [timed_call]
   claim before Suppliers.ask(asked, ordered) { asked == name and ordered == parts }
-  claim Suppliers.ask.calls.size <= policy.tries
+  claim before timed_call(timeout, _, _) { timeout == (policy.timeout else forever) }
 
-  // The outcome says what happened. A call counts even if it crashes before it reaches the port.
+  // When it calls, and when it pauses.
+  claim before timed_call(_, _, _) { may_call(deadline) }
+  claim before pause(time) { may_pause(time, deadline) }
+
+  // How often it calls. A call counts even if it crashes before it reaches the port.
+  claim Suppliers.ask.calls.size <= policy.tries
   claim result.calls == isolated_call.calls.size
   claim result.calls == Suppliers.ask.calls.size or report_crash called
+
+  // What each status means, and so whether a quote counts.
   claim (result.status is :unasked) == (result.calls == 0)
-  claim if result.status is :failed { result.calls == policy.tries }
+  claim if result.status is :quoted(_) { has_quoted_in_time(deadline) }
+  claim if result.status is :failed {
+    result.calls == policy.tries and timed_call never returned :quote(_)
+  }
+
+  claim if result.status is :late | :unasked {
+    may_give_up(deadline, has_tries_left: result.calls < policy.tries)
+  }
+
+  // The prices that count are the ones that this supplier gave in its last call.
   claim if result.status is :quoted(quote) {
     has_given(name, quote)
       and last isolated_call(name) returned :quote(given)
       and identical(given, quote)
-  }
-
-  // R4: before each call, the clock has shown time left since the last answer or pause.
-  claim before timed_call(_, _, _) {
-    has_seen_time_left(deadline)
-      and (after timed_call(_, _, _) returned _ { has_seen_time_left(deadline) })
-      and (after pause(_) returned _ { has_seen_time_left(deadline) })
-  }
-
-  // R2: a quote counts only if it beat its timeout, and the clock showed time left after it came.
-  claim never uses Suppliers except [timed_call]
-  claim before timed_call(timeout, _, _) { timeout == (policy.timeout else forever) }
-  claim if result.status is :quoted(_) {
-    last timed_call returned :quote(_)
-      and after timed_call(_, _, _) returned _ { has_seen_time_left(deadline) }
-  }
-
-  // A quote that beats its timeout ends the calls, and is only lost if time has run out.
-  claim before timed_call(_, _, _) { timed_call never returned :quote(_) }
-  claim if result.status is :failed { timed_call never returned :quote(_) }
-
-  // P5: that goes for a call back too, whatever answers and pauses came before it.
-  claim if result.status is not :quoted(_) {
-    after timed_call(_, _, _) returned :quote(_) { is_over(deadline) returned true }
-  }
-
-  // R3 and R13: a pause is as long as the answer just before it asked, or else 200 ms.
-  claim before pause(time) {
-    last timed_call returned heard and time == if heard is :busy(wait) { wait } else { 200ms }
-  }
-
-  // P5: after a busy answer, the clock has moved on by the whole wait before any other call.
-  claim before timed_call(_, _, _) {
-    after timed_call(_, _, _) returned :busy(wait) { has_seen_pass(wait) }
-  }
-
-  // P6: nobody waits for a call back unless, since the answer, the clock has shown time for it.
-  claim before pause(_) {
-    after timed_call(_, _, _) returned :busy(wait) {
-      any Clock.monotonic() returned now { now + wait < deadline }
-    }
-  }
-
-  // P6: nobody is given up early, unless the clock has shown that its call back would be too late.
-  claim if result.status is :late | :unasked {
-    is_over(deadline) returned true
-      or pause returned false
-      or (result.calls < policy.tries and has_asked_to_wait_until(deadline))
   }
 
   if is_over(deadline) { return Outcome { status: :unasked, calls: 0 } }
