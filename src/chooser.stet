@@ -10,22 +10,23 @@ part baskets, calendar, search_proof
 // The cost of a part's whole quantity.
 pub type Cost = Int where 0 <= it <= 100_000_000_000
 
-// Where one part is bought, and its lead time. `supplier` is a position in the list of suppliers.
-pub data Purchase { supplier: Size, cost: Cost, days: Days }
+// What one supplier asks for one part, and its lead time (R9). It's only called a purchase once
+// it's in a basket. `supplier` is a position in the list of suppliers.
+pub data Offer { supplier: Size, cost: Cost, days: Days }
 
-// One part's offer from each supplier, in order.
-type Offers = List<Purchase?>
+// One part's offer from each supplier, in order. `rows` always has a row for each part, in order.
+type Row = List<Offer?>
 
 pub data Basket {
-  purchases: List<Purchase>,  // one for each part, in order
-  deliveries: List<Size>,     // the positions of the suppliers that are used, in order
-  ready: Days,                // the greatest lead time
+  purchases: List<Offer>,  // one for each part, in order
+  deliveries: List<Size>,  // the positions of the suppliers that are used, in order
+  ready: Days,             // the greatest lead time
   waiting_cost: Int,
   total: Int,
 }
 
 // A part with no usable offer. If it has any offer at all, `soonest` is the one to ring about.
-pub data Shortage { part: Part, soonest: Purchase? }
+pub data Shortage { part: Part, soonest: Offer? }
 
 pub type Choice = basket(Basket) | short(List<Shortage>)
 
@@ -59,7 +60,7 @@ pub fn choose(
   }
 
   claim if result is :basket(basket) {
-    every rival: List<Purchase> {
+    every rival: List<Offer> {
       if is_basket(parts, suppliers, quotes, need, rival) {
         wins_over(suppliers, waiting, basket.purchases, rival)
       }
@@ -93,27 +94,27 @@ pub fn choose(
   shortages = find_shortages(parts, suppliers, quotes, need)
   if not shortages.is_empty() { return :short(shortages) }
 
-  offers = List.filled_by(parts.size, at => usable_offers(parts[at], suppliers, quotes, need))
-  prove every rival: List<Purchase> {
-    is_basket(parts, suppliers, quotes, need, rival) == is_drawn_from(offers, rival)
+  rows = List.filled_by(parts.size, at => usable_row(parts[at], suppliers, quotes, need))
+  prove every rival: List<Offer> {
+    is_basket(parts, suppliers, quotes, need, rival) == is_drawn_from(rows, rival)
   }
 
-  prove is_drawn_from(offers, any_basket(offers))
-  best = search(suppliers, waiting, offers, calendar_of(offers), [], Cart(parts.size))
+  prove is_drawn_from(rows, any_basket(rows))
+  best = search(suppliers, waiting, rows, calendar_of(rows), [], Cart(parts.size))
   :basket(best else panic("every part has a usable offer"))
 }
 
-fn offers_for(part: Part, suppliers: [Supplier], quotes: [Quote]) -> Offers {
+fn row_for(part: Part, suppliers: [Supplier], quotes: [Quote]) -> Row {
   proved require quotes.size == suppliers.size
 
-  List<Purchase?>.filled_by(suppliers.size, supplier => {
+  List<Offer?>.filled_by(suppliers.size, supplier => {
     price = try quotes[supplier].prices.get(part.id)
     days = price.days else suppliers[supplier].days
-    Purchase { supplier, cost: part.quantity * price.cents, days }
+    Offer { supplier, cost: part.quantity * price.cents, days }
   })
 }
 
-fn usable_offers(part: Part, suppliers: [Supplier], quotes: [Quote], need: Days?) -> Offers {
+fn usable_row(part: Part, suppliers: [Supplier], quotes: [Quote], need: Days?) -> Row {
   proved require quotes.size == suppliers.size
 
   claim result.size == suppliers.size
@@ -123,13 +124,13 @@ fn usable_offers(part: Part, suppliers: [Supplier], quotes: [Quote], need: Days?
     }
   }
 
-  claim every offer: Purchase {
+  claim every offer: Offer {
     if is_usable(part, suppliers, quotes, need, offer) { result[offer.supplier] == offer }
   }
 
-  offers = offers_for(part, suppliers, quotes)
-  limit = (part.need else need) else return offers
-  offers.map(offered => if offered is some(offer) and offer.days <= limit { offered } else { none })
+  row = row_for(part, suppliers, quotes)
+  limit = (part.need else need) else return row
+  row.map(offered => if offered is some(offer) and offer.days <= limit { offered } else { none })
 }
 
 fn find_shortages(
@@ -149,7 +150,7 @@ fn find_shortages(
     invariant shortages.map(shortage => shortage.part)
       == parts[..at].filter(done => not can_buy(done, suppliers, quotes, need))
 
-    is_short = usable_offers(part, suppliers, quotes, need).all(offered => offered is none)
+    is_short = usable_row(part, suppliers, quotes, need).all(offered => offered is none)
     if is_short { shortages.push(shortage_of(part, suppliers, quotes)) }
   }
 
@@ -160,7 +161,7 @@ fn shortage_of(part: Part, suppliers: [Supplier], quotes: [Quote]) -> Shortage {
   proved require quotes.size == suppliers.size
   claim result.part == part, names_soonest(suppliers, quotes, result)
 
-  offers = offers_for(part, suppliers, quotes).filter_map(offered => offered)
+  offers = row_for(part, suppliers, quotes).filter_map(offered => offered)
   Shortage { part, soonest: offers.min_by(offer => (offer.days, offer.cost, offer.supplier)) }
 }
 
@@ -170,20 +171,20 @@ fn shortage_of(part: Part, suppliers: [Supplier], quotes: [Quote]) -> Shortage {
 fn search(
   suppliers: [Supplier],
   waiting: Waiting,
-  offers: [Offers],
+  rows: [Row],
   calendar: [List<Arrival>],
   in_set: [Bool],
   take cart: Cart,
 ) -> Basket? {
-  require offers.size <= max_parts, in_set.size <= suppliers.size <= max_suppliers
-  proved require are_in_place(offers), every listed in offers { listed.size == suppliers.size }
-  proved require is_calendar_of(offers, calendar), are_cheapest(offers, in_set, 0, cart.cheapest)
+  require rows.size <= max_parts, in_set.size <= suppliers.size <= max_suppliers
+  proved require are_in_place(rows), every row in rows { row.size == suppliers.size }
+  proved require is_calendar_of(rows, calendar), are_cheapest(rows, in_set, 0, cart.cheapest)
   claim if result is some(basket) {
-    is_drawn_from(offers, basket.purchases) and is_billed(suppliers, waiting, basket)
+    is_drawn_from(rows, basket.purchases) and is_billed(suppliers, waiting, basket)
   }
 
-  claim every rival: List<Purchase> {
-    if is_drawn_from(offers, rival) and leads_to(in_set, rival) {
+  claim every rival: List<Offer> {
+    if is_drawn_from(rows, rival) and leads_to(in_set, rival) {
       result is some(basket) and wins_over(suppliers, waiting, basket.purchases, rival)
     }
   }
@@ -191,66 +192,63 @@ fn search(
   decreases suppliers.size - in_set.size
 
   if in_set.size == suppliers.size {
-    prove every rival: List<Purchase> {
-      if is_drawn_from(offers, rival) and leads_to(in_set, rival) {
-        is_from_set(offers, in_set, rival)
-      }
+    prove every rival: List<Offer> {
+      if is_drawn_from(rows, rival) and leads_to(in_set, rival) { is_from_set(rows, in_set, rival) }
     }
 
-    plan = try best_plan(waiting, offers, calendar, in_set, cart)
+    plan = try best_plan(waiting, rows, calendar, in_set, cart)
     tried = complete_basket(suppliers, waiting, plan.cheapest)
-    prove every rival: List<Purchase> {
-      if is_drawn_from(offers, rival) and leads_to(in_set, rival) {
+    prove every rival: List<Offer> {
+      if is_drawn_from(rows, rival) and leads_to(in_set, rival) {
         tried is some(basket) and wins_over(suppliers, waiting, basket.purchases, rival)
       }
     } by {
       if tried is some(basket) {
-        keeping_up_wins(suppliers, waiting, offers, in_set, plan, basket.purchases, rival)
+        keeping_up_wins(suppliers, waiting, rows, in_set, plan, basket.purchases, rival)
       }
     }
 
     return tried
   }
 
-  improved = add_same_day_offers(offers, in_set.size, copy cart)
-  prove every rival: List<Purchase> {
+  improved = add_same_day_offers(rows, in_set.size, copy cart)
+  prove every rival: List<Offer> {
     if leads_to(in_set, rival) {
       leads_to(in_set + [true], rival) or leads_to(in_set + [false], rival)
     }
   }
 
-  with_next = search(suppliers, waiting, offers, calendar, in_set + [true], improved)
-  without_next = search(suppliers, waiting, offers, calendar, in_set + [false], cart)
+  with_next = search(suppliers, waiting, rows, calendar, in_set + [true], improved)
+  without_next = search(suppliers, waiting, rows, calendar, in_set + [false], cart)
   better_basket(with_next, without_next)
 }
 
-fn add_same_day_offers(offers: [Offers], supplier: Size, take cart: Cart) -> Cart {
-  proved require cart.cheapest.size == offers.size,
-    every listed in offers { supplier < listed.size }
-  claim result.cheapest.size == offers.size and every at in 0..offers.size {
-    result.cheapest[at] == with_same_day(old cart.cheapest[at], offers[at][supplier])
+fn add_same_day_offers(rows: [Row], supplier: Size, take cart: Cart) -> Cart {
+  proved require cart.cheapest.size == rows.size, every row in rows { supplier < row.size }
+  claim result.cheapest.size == rows.size and every at in 0..rows.size {
+    result.cheapest[at] == with_same_day(old cart.cheapest[at], rows[at][supplier])
   }
 
-  for part, listed in offers {
-    if listed[supplier] is some(offer) and offer.days == 0 { cart.consider(part, offer) }
+  for part, row in rows {
+    if row[supplier] is some(offer) and offer.days == 0 { cart.consider(part, offer) }
   }
 
   cart
 }
 
-// Returns none if some part has no offer.
-fn complete_basket(suppliers: [Supplier], waiting: Waiting, offers: [Purchase?]) -> Basket? {
-  require offers.size <= max_parts, suppliers.size <= max_suppliers
-  claim (result is not none) == every offered in offers { offered is not none }
+// Buys the offer that was picked for each part, or returns none if some part has no pick.
+fn complete_basket(suppliers: [Supplier], waiting: Waiting, picks: [Offer?]) -> Basket? {
+  require picks.size <= max_parts, suppliers.size <= max_suppliers
+  claim (result is not none) == every pick in picks { pick is not none }
   claim if result is some(basket) {
     is_billed(suppliers, waiting, basket)
-      and basket.purchases.size == offers.size
-      and every at in 0..offers.size { offers[at] == basket.purchases[at] }
+      and basket.purchases.size == picks.size
+      and every at in 0..picks.size { picks[at] == basket.purchases[at] }
   }
 
-  var purchases = List<Purchase>(), total = 0, ready: Days = 0
-  for offered in offers {
-    purchase = try offered
+  var purchases = List<Offer>(), total = 0, ready: Days = 0
+  for pick in picks {
+    purchase = try pick
     purchases.push(purchase)
     total += purchase.cost
     ready = max(ready, purchase.days)

@@ -20,7 +20,7 @@ fn choose_among(quantities: [order.Quantity], offers: [(Cents, List<Cents?>)]) -
 // A basket whose parts all come at once.
 fn basket(purchases: [(Size, Cost)], deliveries: [Size], total: Int) -> Choice {
   :basket(Basket {
-    purchases: purchases.map(((supplier, cost)) => Purchase { supplier, cost, days: 0 }),
+    purchases: purchases.map(((supplier, cost)) => Offer { supplier, cost, days: 0 }),
     deliveries,
     ready: 0,
     waiting_cost: 0,
@@ -68,7 +68,7 @@ test "a slow part's offers rank by days, then cost, then preference, and never b
   })
 
   expect choose([part], suppliers, quotes, none, Waiting {})
-    == :short([Shortage { part, soonest: Purchase { supplier: 2, cost: 16, days: 1 } }])
+    == :short([Shortage { part, soonest: Offer { supplier: 2, cost: 16, days: 1 } }])
 }
 
 // Amounts are tiny, so that ties are common.

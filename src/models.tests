@@ -1,6 +1,6 @@
 // Slow, plain versions of gathering and choosing, which the tests compare the program with.
 import random
-import ./chooser { Basket, Choice, Purchase, Shortage }
+import ./chooser { Basket, Choice, Offer, Shortage }
 import ./gathering { Outcome, Policy, Status }
 import ./order { Days, Part, Quote, Supplier, Waiting }
 import ./playback { Reply }
@@ -56,13 +56,13 @@ pub fn choose_by_listing(
   need: Days?,
   waiting: Waiting,
 ) -> Choice {
-  var listed: List<List<Purchase>> = [[]], shortages = List<Shortage>()
+  var listed: List<List<Offer>> = [[]], shortages = List<Shortage>()
   for part in parts {
-    var offers = List<Purchase>()
+    var offers = List<Offer>()
     for supplier, quote in quotes {
       price = quote.prices.get(part.id) else continue
       days = if price.days is some(own) { own } else { suppliers[supplier].days }
-      offers.push(Purchase { supplier, cost: part.quantity * price.cents, days })
+      offers.push(Offer { supplier, cost: part.quantity * price.cents, days })
     }
 
     limit = if part.need is none { need } else { part.need }
@@ -84,7 +84,7 @@ pub fn choose_by_listing(
   :basket(best else return :short(shortages))
 }
 
-fn bill(suppliers: [Supplier], waiting: Waiting, purchases: [Purchase]) -> Basket {
+fn bill(suppliers: [Supplier], waiting: Waiting, purchases: [Offer]) -> Basket {
   deliveries = Set.of(purchases.map(bought => bought.supplier)).keys().sorted()
   ready = purchases.map(bought => bought.days).max() else panic("there's a part")
   waiting_cost = if ready > waiting.free_days {

@@ -6,103 +6,94 @@
 // that's as cheap and sooner. Its basket pays no fee that the rival doesn't pay.
 part of chooser
 
-spec fn is_listed(offers: [Offers], part: Int, offer: Purchase) -> Bool {
-  0 <= part < offers.size
-    and offer.supplier < offers[part].size
-    and offers[part][offer.supplier] == offer
+spec fn is_listed(rows: [Row], part: Int, offer: Offer) -> Bool {
+  0 <= part < rows.size and offer.supplier < rows[part].size and rows[part][offer.supplier] == offer
 }
 
-spec fn is_drawn_from(offers: [Offers], purchases: [Purchase]) -> Bool {
-  purchases.size == offers.size
-    and every at in 0..offers.size { is_listed(offers, at, purchases[at]) }
+spec fn is_drawn_from(rows: [Row], purchases: [Offer]) -> Bool {
+  purchases.size == rows.size and every at in 0..rows.size { is_listed(rows, at, purchases[at]) }
 }
 
 // If every part has an offer, there's a rival for the search to beat, so it finds a basket.
-spec fn any_basket(offers: [Offers]) -> [Purchase] {
-  claim if every listed in offers { listed.any(offered => offered is not none) }
-      and are_in_place(offers) {
-    is_drawn_from(offers, result)
+spec fn any_basket(rows: [Row]) -> [Offer] {
+  claim if every row in rows { row.any(offered => offered is not none) } and are_in_place(rows) {
+    is_drawn_from(rows, result)
   }
 
-  offers.map(listed => listed.filter_map(offered => offered).first()
-    else Purchase { supplier: 0, cost: 0, days: 0 })
+  rows.map(row => row.filter_map(offered => offered).first()
+    else Offer { supplier: 0, cost: 0, days: 0 })
 }
 
-spec fn are_in_place(offers: [Offers]) -> Bool {
-  every listed in offers {
-    every supplier, offered in listed {
+spec fn are_in_place(rows: [Row]) -> Bool {
+  every row in rows {
+    every supplier, offered in row {
       if offered is some(offer) { offer.supplier == supplier }
     }
   }
 }
 
 // The calendar has just the offers with a lead time, each on its day.
-spec fn is_calendar_of(offers: [Offers], calendar: [List<Arrival>]) -> Bool {
-  is_filled_up_to(offers, calendar, offers.size, 0)
+spec fn is_calendar_of(rows: [Row], calendar: [List<Arrival>]) -> Bool {
+  is_filled_up_to(rows, calendar, rows.size, 0)
 }
 
 // The same, for the offers that are listed before this supplier's for this part.
-spec fn is_filled_up_to(
-  offers: [Offers],
-  calendar: [List<Arrival>],
-  part: Int,
-  supplier: Int,
-) -> Bool {
+spec fn is_filled_up_to(rows: [Row], calendar: [List<Arrival>], part: Int, supplier: Int) -> Bool {
   calendar.size == max_days + 1 and every day in 0..calendar.size {
     every arrival: Arrival {
       calendar[day].has(arrival)
-        == (is_listed(offers, arrival.part, arrival.offer)
+        == (is_listed(rows, arrival.part, arrival.offer)
           and arrival.offer.days == day > 0
           and (arrival.part < part or (arrival.part == part and arrival.offer.supplier < supplier)))
     }
   }
 }
 
-spec fn is_in(in_set: [Bool], offer: Purchase) -> Bool {
+spec fn is_in(in_set: [Bool], offer: Offer) -> Bool {
   offer.supplier < in_set.size and in_set[offer.supplier]
 }
 
-spec fn undercuts(one: Purchase, other: Purchase) -> Bool {
+spec fn undercuts(one: Offer, other: Offer) -> Bool {
   one.cost < other.cost or (one.cost == other.cost and one.supplier <= other.supplier)
 }
 
-spec fn holds_as_good(cheapest: [Purchase?], part: Int, offer: Purchase) -> Bool {
+spec fn holds_as_good(cheapest: [Offer?], part: Int, offer: Offer) -> Bool {
   0 <= part < cheapest.size and cheapest[part] is some(held) and undercuts(held, offer)
 }
 
-spec fn cost_of(cheapest: [Purchase?]) -> Int { cheapest.sum(held => held?.cost else 0) }
+spec fn cost_of(cheapest: [Offer?]) -> Int { cheapest.sum(held => held?.cost else 0) }
 
 // Each offer that's held is a real one, from the set, that comes by that day.
-spec fn are_offers(offers: [Offers], in_set: [Bool], day: Int, cheapest: [Purchase?]) -> Bool {
-  cheapest.size == offers.size and every at in 0..offers.size {
+spec fn are_offers(rows: [Row], in_set: [Bool], day: Int, cheapest: [Offer?]) -> Bool {
+  cheapest.size == rows.size and every at in 0..rows.size {
     if cheapest[at] is some(held) {
-      is_listed(offers, at, held) and is_in(in_set, held) and held.days <= day
+      is_listed(rows, at, held) and is_in(in_set, held) and held.days <= day
     }
   }
 }
 
 // They're also the best that the set has by that day.
-spec fn are_cheapest(offers: [Offers], in_set: [Bool], day: Int, cheapest: [Purchase?]) -> Bool {
-  are_offers(offers, in_set, day, cheapest) and every at in 0..offers.size {
-    every offer: Purchase {
-      if is_listed(offers, at, offer) and is_in(in_set, offer) and offer.days <= day {
+spec fn are_cheapest(rows: [Row], in_set: [Bool], day: Int, cheapest: [Offer?]) -> Bool {
+  are_offers(rows, in_set, day, cheapest) and every at in 0..rows.size {
+    every offer: Offer {
+      if is_listed(rows, at, offer) and is_in(in_set, offer) and offer.days <= day {
         holds_as_good(cheapest, at, offer)
       }
     }
   }
 }
 
-spec fn with_same_day(held: Purchase?, offered: Purchase?) -> Purchase? {
+spec fn with_same_day(held: Offer?, offered: Offer?) -> Offer? {
   offer = offered else return held
   if offer.days > 0 or (held is some(kept) and undercuts(kept, offer)) { held } else { offered }
 }
 
 // For each part, `now` has the best of what was held and what has arrived from the set.
 spec fn has_received(
-  earlier: [Purchase?],
+  earlier: [Offer?],
   arrivals: [Arrival],
   in_set: [Bool],
-  now: [Purchase?],
+  now: [Offer?],
 ) -> Bool {
   now.size == earlier.size
     and (every arrival in arrivals {
@@ -118,26 +109,26 @@ spec fn has_received(
     }
 }
 
-spec fn is_plan(waiting: Waiting, offers: [Offers], in_set: [Bool], plan: Plan) -> Bool {
-  are_offers(offers, in_set, plan.day, plan.cheapest)
+spec fn is_plan(waiting: Waiting, rows: [Row], in_set: [Bool], plan: Plan) -> Bool {
+  are_offers(rows, in_set, plan.day, plan.cheapest)
     and (every held in plan.cheapest { held is not none })
     and plan.subtotal == cost_of(plan.cheapest) + cost_of_waiting(waiting, plan.day)
 }
 
-spec fn is_from_set(offers: [Offers], in_set: [Bool], rival: [Purchase]) -> Bool {
-  is_drawn_from(offers, rival) and every purchase in rival { is_in(in_set, purchase) }
+spec fn is_from_set(rows: [Row], in_set: [Bool], rival: [Offer]) -> Bool {
+  is_drawn_from(rows, rival) and every purchase in rival { is_in(in_set, purchase) }
 }
 
 // The suppliers that are decided so far are on the way to the rival's set.
-spec fn leads_to(in_set: [Bool], rival: [Purchase]) -> Bool {
+spec fn leads_to(in_set: [Bool], rival: [Offer]) -> Bool {
   every supplier in 0..in_set.size { in_set[supplier] == buys_from(rival, supplier) }
 }
 
-spec fn subtotal_of(waiting: Waiting, purchases: [Purchase]) -> Int {
+spec fn subtotal_of(waiting: Waiting, purchases: [Offer]) -> Int {
   purchases.sum(purchase => purchase.cost) + cost_of_waiting(waiting, ready_of(purchases))
 }
 
-spec fn keeps_up_with(waiting: Waiting, plan: Plan, rival: [Purchase]) -> Bool {
+spec fn keeps_up_with(waiting: Waiting, plan: Plan, rival: [Offer]) -> Bool {
   if plan.subtotal != subtotal_of(waiting, rival) {
     plan.subtotal < subtotal_of(waiting, rival)
   } else if plan.day != ready_of(rival) {
@@ -147,7 +138,7 @@ spec fn keeps_up_with(waiting: Waiting, plan: Plan, rival: [Purchase]) -> Bool {
   }
 }
 
-proof fn costs_compare(cheapest: [Purchase?], rival: [Purchase]) {
+proof fn costs_compare(cheapest: [Offer?], rival: [Offer]) {
   require cheapest.size == rival.size
   require every at in 0..rival.size { holds_as_good(cheapest, at, rival[at]) }
   claim cost_of(cheapest) <= rival.sum(purchase => purchase.cost)
@@ -162,13 +153,13 @@ proof fn costs_compare(cheapest: [Purchase?], rival: [Purchase]) {
 proof fn keeping_up_wins(
   suppliers: [Supplier],
   waiting: Waiting,
-  offers: [Offers],
+  rows: [Row],
   in_set: [Bool],
   plan: Plan,
-  one: [Purchase],
-  rival: [Purchase],
+  one: [Offer],
+  rival: [Offer],
 ) {
-  require is_plan(waiting, offers, in_set, plan), keeps_up_with(waiting, plan, rival)
+  require is_plan(waiting, rows, in_set, plan), keeps_up_with(waiting, plan, rival)
   require leads_to(in_set, rival), one.size == rival.size == plan.cheapest.size
   require every at in 0..one.size { plan.cheapest[at] == one[at] }
   claim wins_over(suppliers, waiting, one, rival)
@@ -189,9 +180,9 @@ proof fn keeping_up_wins(
 proof fn winning_is_transitive(
   suppliers: [Supplier],
   waiting: Waiting,
-  a: [Purchase],
-  b: [Purchase],
-  c: [Purchase],
+  a: [Offer],
+  b: [Offer],
+  c: [Offer],
 ) {
   about wins_over(suppliers, waiting, a, b), wins_over(suppliers, waiting, b, c)
   claim if wins_over(suppliers, waiting, a, b) and wins_over(suppliers, waiting, b, c) {
