@@ -50,6 +50,17 @@ fn Cart.consider(edit self, part: Size, offer: Offer) {
   @cost += offer.cost
 }
 
+fn Cart.add_same_day_offers(edit self, rows: [Row], supplier: Size) {
+  proved require @cheapest.size == rows.size, every row in rows { supplier < row.size }
+  claim @cheapest.size == rows.size and every at in 0..rows.size {
+    @cheapest[at] == with_same_day(old @cheapest[at], rows[at][supplier])
+  }
+
+  for part, row in rows {
+    if row[supplier] is some(offer) and offer.days == 0 { @consider(part, offer) }
+  }
+}
+
 fn Cart.receive(edit self, arrivals: [Arrival], in_set: [Bool]) {
   proved require every arrival in arrivals {
     arrival.part < @cheapest.size and arrival.offer.supplier < in_set.size

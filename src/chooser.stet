@@ -211,7 +211,8 @@ fn search(
     return tried
   }
 
-  improved = add_same_day_offers(rows, in_set.size, copy cart)
+  var improved = copy cart
+  improved.add_same_day_offers(rows, in_set.size)
   prove every rival: List<Offer> {
     if leads_to(in_set, rival) {
       leads_to(in_set + [true], rival) or leads_to(in_set + [false], rival)
@@ -221,19 +222,6 @@ fn search(
   with_next = search(suppliers, waiting, rows, calendar, in_set + [true], improved)
   without_next = search(suppliers, waiting, rows, calendar, in_set + [false], cart)
   better_basket(with_next, without_next)
-}
-
-fn add_same_day_offers(rows: [Row], supplier: Size, take cart: Cart) -> Cart {
-  proved require cart.cheapest.size == rows.size, every row in rows { supplier < row.size }
-  claim result.cheapest.size == rows.size and every at in 0..rows.size {
-    result.cheapest[at] == with_same_day(old cart.cheapest[at], rows[at][supplier])
-  }
-
-  for part, row in rows {
-    if row[supplier] is some(offer) and offer.days == 0 { cart.consider(part, offer) }
-  }
-
-  cart
 }
 
 // Buys the offer that was picked for each part, or returns none if some part has no pick.
