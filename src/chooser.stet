@@ -192,36 +192,44 @@ fn search(
   decreases suppliers.size - in_set.size
 
   if in_set.size == suppliers.size {
-    prove every rival: List<Offer> {
-      if is_drawn_from(rows, rival) and leads_to(in_set, rival) { is_from_set(rows, in_set, rival) }
-    }
-
-    plan = try best_plan(waiting, rows, calendar, in_set, cart)
-    tried = complete_basket(suppliers, waiting, plan.cheapest)
-    prove every rival: List<Offer> {
-      if is_drawn_from(rows, rival) and leads_to(in_set, rival) {
-        tried is some(basket) and wins_over(suppliers, waiting, basket.purchases, rival)
-      }
-    } by {
-      if tried is some(basket) {
-        keeping_up_wins(suppliers, waiting, rows, in_set, plan, basket.purchases, rival)
-      }
-    }
-
-    return tried
+    return basket_for_set(suppliers, waiting, rows, calendar, in_set, cart)
   }
 
   var improved = copy cart
   improved.add_same_day_offers(rows, in_set.size)
-  prove every rival: List<Offer> {
-    if leads_to(in_set, rival) {
-      leads_to(in_set + [true], rival) or leads_to(in_set + [false], rival)
-    }
-  }
-
+  proof branches_cover(in_set)
   with_next = search(suppliers, waiting, rows, calendar, in_set + [true], improved)
   without_next = search(suppliers, waiting, rows, calendar, in_set + [false], cart)
   better_basket(with_next, without_next)
+}
+
+// Prices a set in which every supplier is decided, or returns none if it can't supply every part.
+fn basket_for_set(
+  suppliers: [Supplier],
+  waiting: Waiting,
+  rows: [Row],
+  calendar: [List<Arrival>],
+  in_set: [Bool],
+  take cart: Cart,
+) -> Basket? {
+  require rows.size <= max_parts, in_set.size == suppliers.size <= max_suppliers
+  proved require every row in rows { row.size == suppliers.size }
+  proved require is_calendar_of(rows, calendar), are_cheapest(rows, in_set, 0, cart.cheapest)
+  claim if result is some(basket) {
+    is_drawn_from(rows, basket.purchases) and is_billed(suppliers, waiting, basket)
+  }
+
+  claim every rival: List<Offer> {
+    if is_drawn_from(rows, rival) and leads_to(in_set, rival) {
+      result is some(basket) and wins_over(suppliers, waiting, basket.purchases, rival)
+    }
+  }
+
+  proof rivals_are_from_set(rows, in_set)
+  plan = try best_plan(waiting, rows, calendar, in_set, cart)
+  basket = try complete_basket(suppliers, waiting, plan.cheapest)
+  proof best_plan_wins(suppliers, waiting, rows, in_set, plan, basket.purchases)
+  basket
 }
 
 // Buys the offer that was picked for each part, or returns none if some part has no pick.

@@ -138,6 +138,23 @@ spec fn keeps_up_with(waiting: Waiting, plan: Plan, rival: [Offer]) -> Bool {
   }
 }
 
+// Whether or not a rival buys from the next supplier, one branch of the search leads to it.
+proof fn branches_cover(in_set: [Bool]) {
+  claim every rival: List<Offer> {
+    if leads_to(in_set, rival) {
+      leads_to(in_set + [true], rival) or leads_to(in_set + [false], rival)
+    }
+  }
+}
+
+// Once every supplier is decided, a rival that the set leads to buys only from that set.
+proof fn rivals_are_from_set(rows: [Row], in_set: [Bool]) {
+  require every row in rows { row.size == in_set.size }
+  claim every rival: List<Offer> {
+    if is_drawn_from(rows, rival) and leads_to(in_set, rival) { is_from_set(rows, in_set, rival) }
+  }
+}
+
 proof fn costs_compare(cheapest: [Offer?], rival: [Offer]) {
   require cheapest.size == rival.size
   require every at in 0..rival.size { holds_as_good(cheapest, at, rival[at]) }
@@ -150,6 +167,7 @@ proof fn costs_compare(cheapest: [Offer?], rival: [Offer]) {
   }
 }
 
+// If a plan keeps up with a rival from its set, the plan's basket, `one`, wins over that rival.
 proof fn keeping_up_wins(
   suppliers: [Supplier],
   waiting: Waiting,
@@ -174,6 +192,26 @@ proof fn keeping_up_wins(
   prove subtotal_of(waiting, one) <= plan.subtotal
   if plan.subtotal == subtotal_of(waiting, rival) and plan.day == ready_of(rival) {
     costs_compare(plan.cheapest, rival)
+  }
+}
+
+// The same, for all of a set's rivals at once.
+proof fn best_plan_wins(
+  suppliers: [Supplier],
+  waiting: Waiting,
+  rows: [Row],
+  in_set: [Bool],
+  plan: Plan,
+  one: [Offer],
+) {
+  require is_plan(waiting, rows, in_set, plan), one.size == plan.cheapest.size
+  require every at in 0..one.size { plan.cheapest[at] == one[at] }
+  claim every rival: List<Offer> {
+    if rival.size == one.size and leads_to(in_set, rival) and keeps_up_with(waiting, plan, rival) {
+      wins_over(suppliers, waiting, one, rival)
+    }
+  } by {
+    keeping_up_wins(suppliers, waiting, rows, in_set, plan, one, rival)
   }
 }
 
