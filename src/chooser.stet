@@ -225,7 +225,6 @@ fn basket_for_set(
     }
   }
 
-  proof rivals_are_from_set(rows, in_set)
   plan = try best_plan(waiting, rows, calendar, in_set, cart)
   basket = try complete_basket(suppliers, waiting, plan.cheapest)
   proof best_plan_wins(suppliers, waiting, rows, in_set, plan, basket.purchases)

@@ -147,14 +147,6 @@ proof fn branches_cover(in_set: [Bool]) {
   }
 }
 
-// Once every supplier is decided, a rival that the set leads to buys only from that set.
-proof fn rivals_are_from_set(rows: [Row], in_set: [Bool]) {
-  require every row in rows { row.size == in_set.size }
-  claim every rival: List<Offer> {
-    if is_drawn_from(rows, rival) and leads_to(in_set, rival) { is_from_set(rows, in_set, rival) }
-  }
-}
-
 proof fn costs_compare(cheapest: [Offer?], rival: [Offer]) {
   require cheapest.size == rival.size
   require every at in 0..rival.size { holds_as_good(cheapest, at, rival[at]) }
@@ -182,7 +174,6 @@ proof fn keeping_up_wins(
   require every at in 0..one.size { plan.cheapest[at] == one[at] }
   claim wins_over(suppliers, waiting, one, rival)
 
-  costs_compare(plan.cheapest, one)
   prove every supplier: Int {
     if buys_from(one, supplier) { buys_from(rival, supplier) }
   }
@@ -190,6 +181,7 @@ proof fn keeping_up_wins(
   prove fees_of(suppliers, one) <= fees_of(suppliers, rival)
   prove ready_of(one) <= plan.day
   prove subtotal_of(waiting, one) <= plan.subtotal
+
   if plan.subtotal == subtotal_of(waiting, rival) and plan.day == ready_of(rival) {
     costs_compare(plan.cheapest, rival)
   }
