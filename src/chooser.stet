@@ -67,6 +67,9 @@ pub fn choose(
     }
   }
 
+  // The next three follow from P2, and are meant as an independent check on it. They use none of
+  // the spec functions in baskets.stet, so a slip that those share with the code can't hide here.
+
   // Nobody is sold a part that arrives after it's needed.
   claim if result is :basket(basket) {
     every at, part in parts {

@@ -207,6 +207,8 @@ proof fn best_plan_wins(
   }
 }
 
+// `search` keeps the better of its two branches' baskets, and needs this to show that it wins over
+// the other branch's rivals too. Nothing calls it, since the prover applies it by its `about` line.
 proof fn winning_is_transitive(
   suppliers: [Supplier],
   waiting: Waiting,
