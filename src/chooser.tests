@@ -1,5 +1,6 @@
 import random
-import ./models { choose_by_listing, maybe_days }
+import ./models { choose_by_listing }
+import ./samples { Order, hood_at, random_order, random_quote }
 
 // Parts are called p0, p1 and so on. Each supplier is its fee and its price for each part.
 fn choose_among(quantities: [order.Quantity], offers: [(Cents, List<Cents?>)]) -> Choice {
@@ -63,10 +64,7 @@ test "a slow part's offers rank by days, then cost, then preference, and never b
   part = Part { id: "hood", quantity: 2, need: 0 }
   offers: List<(Cents, Days, Cents)> = [(0, 2, 1), (0, 1, 9), (900, 1, 8), (0, 1, 8)]
   suppliers = offers.map(((fee, days, _)) => Supplier { name: "s", fee, days })
-  quotes = offers.map(((_, _, cents)) => {
-    Quote { prices: Map.of_pairs([("hood", order.Price { cents })]) }
-  })
-
+  quotes = offers.map(((_, _, cents)) => hood_at(cents))
   expect choose([part], suppliers, quotes, none, Waiting {})
     == :short([Shortage { part, soonest: Offer { supplier: 2, cost: 16, days: 1 } }])
 }
@@ -76,28 +74,18 @@ test "the choice is the one found by listing every basket" (seed: Int) {
   var rng = random.new(seed)
   most_days: Days = each(0, 3, 365)
   for _ in 0..20 {
-    parts = List.filled_by(1 + rng.below(4), at => Part {
-      id: "p{at}",
-      quantity: 1 + rng.below(2),
-      need: maybe_days(edit rng, most_days),
-    })
-
-    suppliers = List.filled_by(rng.below(6), at => {
-      Supplier { name: "s{at}", fee: rng.below(4), days: rng.below(most_days + 1) }
-    })
-
+    Order { parts, suppliers, need, waiting } = random_order(
+      edit rng,
+      most_parts: 4,
+      most_quantity: 2,
+      most_suppliers: 5,
+      most_fee: 3,
+      most_days: most_days,
+    )
     quotes = suppliers.map(_ => {
-      var quote = Quote {}
-      for part in parts {
-        price = order.Price { cents: rng.below(3), days: maybe_days(edit rng, most_days) }
-        if rng.below(4) > 0 { quote.prices[part.id] = price }
-      }
-
-      quote
+      random_quote(edit rng, parts, most_days, most_cents: 2, skip_one_in: 4)
     })
 
-    need = maybe_days(edit rng, most_days)
-    waiting = Waiting { per_day: rng.below(3), free_days: rng.below(most_days + 1) }
     expect choose(parts, suppliers, quotes, need, waiting)
       == choose_by_listing(parts, suppliers, quotes, need, waiting)
   }

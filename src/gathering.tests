@@ -2,13 +2,10 @@ import random
 import sim
 import ./models { timetable }
 import ./playback { Player, Replies, Reply, Script }
+import ./samples { hood_at, random_policy, random_reply }
 
 const empty = Quote {}
 const wanted: List<Part> = [Part { id: "hood", quantity: 1 }, Part { id: "clip", quantity: 10 }]
-
-fn hood_at(cents: order.Cents) -> Quote {
-  Quote { prices: Map.of_pairs([("hood", order.Price { cents })]) }
-}
 
 fn policy(
   deadline: Duration,
@@ -391,25 +388,14 @@ test "R4: once gathering is canceled, nobody is called" with Suppliers = Stubbor
     == [outcome(:unasked, 0)]
 }
 
-// Times are multiples of `step`, so that many events fall together. Each quote has its own price.
+// Each quote has its own price, so that an outcome shows which reply it came from.
 fn random_scenario(seed: Int, step: Duration, most_tries: Tries) -> (Policy, List<List<Reply>>) {
   var rng = random.new(seed)
-  chosen = Policy {
-    deadline: step * (1 + rng.below(30)),
-    timeout: if rng.below(3) == 0 { none } else { step * (1 + rng.below(6)) },
-    slots: 1 + rng.below(if rng.below(2) == 0 { 3 } else { 12 }),
-    tries: 1 + rng.below(most_tries),
-  }
-
+  chosen = random_policy(edit rng, step, most_tries)
   replies = List.filled_by(
     rng.below(13),
     supplier => List<Reply>.filled_by(rng.below(most_tries + 1), turn => {
-      match rng.below(8) {
-        0 => :silent
-        1 | 2 => :failure(step * rng.below(7))
-        3 | 4 => :busy(step * rng.below(7), step * rng.below(7))
-        else => :quote(step * rng.below(7), hood_at(supplier * 10 + turn))
-      }
+      random_reply(edit rng, hood_at(supplier * 10 + turn), step, most_steps: 6, quote_weight: 3)
     }),
   )
 

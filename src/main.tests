@@ -3,9 +3,10 @@ import random
 import sim
 import server/scenarios { CommandResult, run_command }
 import ./gathering { Policy }
-import ./models { choose_by_listing, maybe_days, timetable }
-import ./order { Days, Part, Price, Quote, Supplier, Waiting }
+import ./models { choose_by_listing, timetable }
+import ./order { Days, Part, Quote, Supplier, Waiting }
 import ./playback { Reply }
+import ./samples { Order, random_order, random_policy, random_quote, random_reply }
 
 // Runs the command beside a file called s.txt. Only waits take time here, so `took` is exact.
 fn expect_run(arguments: Str, scenario: [u8], took: Duration, expected: CommandResult) {
@@ -965,40 +966,21 @@ data Sketch {
 // Quotes are patchy, so that baskets are split and parts go missing.
 fn random_sketch(seed: Int, most_days: Days) -> Sketch {
   var rng = random.new(seed)
-  policy = Policy {
-    deadline: 100ms * (1 + rng.below(30)),
-    timeout: if rng.below(3) == 0 { none } else { 100ms * (1 + rng.below(6)) },
-    slots: 1 + rng.below(if rng.below(2) == 0 { 3 } else { 12 }),
-    tries: 1 + rng.below(5),
-  }
-
-  parts = List.filled_by(1 + rng.below(5), at => Part {
-    id: "p{at}",
-    quantity: 1 + rng.below(3),
-    need: maybe_days(edit rng, most_days),
-  })
-
-  suppliers = List.filled_by(rng.below(13), at => {
-    Supplier { name: "s{at}", fee: rng.below(5), days: rng.below(most_days + 1) }
-  })
-
-  replies = suppliers.map(_ => List<Reply>.filled_by(rng.below(6), _ => match rng.below(9) {
-    0 => :silent
-    1 | 2 => :failure(100ms * rng.below(5))
-    3 | 4 => :busy(100ms * rng.below(5), 100ms * rng.below(7))
-    else => {
-      var quote = Quote {}
-      for part in parts {
-        price = Price { cents: rng.below(12), days: maybe_days(edit rng, most_days) }
-        if rng.below(2) == 0 { quote.prices[part.id] = price }
-      }
-
-      :quote(100ms * rng.below(5), quote)
-    }
+  policy = random_policy(edit rng, step: 100ms, most_tries: 5)
+  Order { parts, suppliers, need, waiting } = random_order(
+    edit rng,
+    most_parts: 5,
+    most_quantity: 3,
+    most_suppliers: 12,
+    most_fee: 4,
+    most_days: most_days,
+  )
+  replies = suppliers.map(_ => List<Reply>.filled_by(rng.below(6), _ => {
+    quote = random_quote(edit rng, parts, most_days, most_cents: 11, skip_one_in: 2)
+    random_reply(edit rng, quote, step: 100ms, most_steps: 4, quote_weight: 4)
   }))
 
-  waiting = Waiting { per_day: rng.below(3), free_days: rng.below(most_days + 1) }
-  Sketch { policy, parts, suppliers, replies, need: maybe_days(edit rng, most_days), waiting }
+  Sketch { policy, parts, suppliers, replies, need, waiting }
 }
 
 fn Sketch.file(self) -> Text {

@@ -1,5 +1,4 @@
 // Slow, plain versions of gathering and choosing, which the tests compare the program with.
-import random
 import ./chooser { Basket, Choice, Offer, Shortage }
 import ./gathering { Outcome, Policy, Status }
 import ./order { Days, Part, Quote, Supplier, Waiting }
@@ -96,9 +95,4 @@ fn bill(suppliers: [Supplier], waiting: Waiting, purchases: [Offer]) -> Basket {
   total =
     purchases.sum(bought => bought.cost) + deliveries.sum(at => suppliers[at].fee) + waiting_cost
   Basket { purchases, deliveries, ready, waiting_cost, total }
-}
-
-// Draws one of the file's optional numbers of days.
-pub fn maybe_days(edit rng: random.Rng, most_days: Days) -> Days? {
-  if rng.below(2) == 0 { none } else { rng.below(most_days + 1) }
 }

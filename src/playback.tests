@@ -1,5 +1,6 @@
 import sim
 import tasks
+import ./samples { hood_at }
 
 // Makes a call that's given up after an hour, and returns its result and how long it took.
 fn timed_call(name: Str) -> (Suppliers.ask, Duration) {
@@ -10,7 +11,7 @@ fn timed_call(name: Str) -> (Suppliers.ask, Duration) {
 
 test "each call plays its own supplier's next reply, and then there's silence" {
   sim.set_max_delay(0ms)
-  hood = Quote { prices: Map.of_pairs([("hood", order.Price { cents: 900 })]) }
+  hood = hood_at(900)
   var script = Script()
   script.add("acme", :failure(50ms))
   script.add("bolt", :quote(2h, hood))

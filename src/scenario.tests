@@ -1,3 +1,5 @@
+import ./samples { hood_at }
+
 const start = "deadline 500\npart hood 1\nsupplier acme 0\n"
 
 fn problem_in(contents: [u8]) -> Problem? {
@@ -47,10 +49,7 @@ test "a supplier and a price may each have a lead time" {
   days: Days = each(0, 7, 365)
   scenario = parse("{start}supplier bolt 5 days {days}\nreply bolt 0 quote hood=9@0{days}")
   var script = Script()
-  script.add("bolt", :quote(0ms, Quote {
-    prices: Map.of_pairs([("hood", Price { cents: 9, days })]),
-  }))
-
+  script.add("bolt", :quote(0ms, hood_at(9, days)))
   expect scenario.suppliers.map(supplier => supplier.days) == [0, days]
   expect scenario.script == script
 }
