@@ -51,14 +51,14 @@ Watcher is Suppliers {
 
 type Crash = by_panic | by_guard | in_helper_task
 
-// With a `crash`, each call crashes just as it would have failed, or returned from a cancel.
-type Crasher { crash: Crash? }
+// Each call that passes through it crashes just as it would have failed, or returned from a cancel.
+type Crasher { crash: Crash }
 
 Crasher is Suppliers {
   fn ask(self, name: Str, parts: [Part]) -> Suppliers.ask {
     answer = Suppliers.ask(name, parts)
     if answer is :quote(_) | :busy(_) { return answer }
-    match @crash else return answer {
+    match @crash {
       :by_panic => panic("this supplier's code has a bug")
       :by_guard => quote_hood(-1)
       :in_helper_task => tasks.map([-1], cents => quote_hood(cents))[0]
@@ -76,31 +76,44 @@ data Run {
   most_at_once: Int,
 }
 
-// Gathers from suppliers called s0, s1 and so on, each of which has a list of replies.
-fn run(policy: Policy, replies: [List<Reply>], crash: Crash? = none) -> Run {
+// The suppliers are called s0, s1 and so on, and each has a list of replies.
+fn script_of(replies: [List<Reply>]) -> Script {
   var script = Script()
   for at, list in replies {
     for reply in list { script.add("s{at}", reply) }
   }
 
-  with Traffic = CallLog {}, Replies = take script, Suppliers = Player {} {
-    start = Clock.monotonic()
-    outcomes = with Suppliers = Watcher {}, Suppliers = Crasher { crash } {
-      gather(policy, wanted, numbered_suppliers(replies.size))
-    }
+  script
+}
 
-    Run {
-      outcomes,
-      took: Clock.monotonic() - start,
-      starts: Traffic.starts().map(((name, time)) => (name, time - start)),
-      most_at_once: Traffic.most_at_once(),
-    }
+// The caller provides the suppliers, with a Watcher among them.
+fn record_run(policy: Policy, supplier_count: Size) -> Run {
+  start = Clock.monotonic()
+  outcomes = gather(policy, wanted, numbered_suppliers(supplier_count))
+  Run {
+    outcomes,
+    took: Clock.monotonic() - start,
+    starts: Traffic.starts().map(((name, time)) => (name, time - start)),
+    most_at_once: Traffic.most_at_once(),
   }
 }
 
-fn run_exactly(policy: Policy, replies: [List<Reply>], crash: Crash? = none) -> Run {
+fn run(policy: Policy, replies: [List<Reply>]) -> Run {
+  with Traffic = CallLog {}, Replies = script_of(replies), Suppliers = Player {} {
+    with Suppliers = Watcher {} { record_run(policy, replies.size) }
+  }
+}
+
+fn run_exactly(policy: Policy, replies: [List<Reply>]) -> Run {
   sim.set_max_delay(0ms)
-  run(policy, replies, crash)
+  run(policy, replies)
+}
+
+// The Crasher goes around the Watcher, so that a call's end is logged before it crashes.
+fn run_with_crashes(policy: Policy, replies: [List<Reply>], crash: Crash) -> Run {
+  with Traffic = CallLog {}, Replies = script_of(replies), Suppliers = Player {} {
+    with Suppliers = Watcher {}, Suppliers = Crasher { crash } { record_run(policy, replies.size) }
+  }
 }
 
 test "R1: free slots are taken in order, and a slot is held through a pause" {
@@ -362,28 +375,22 @@ test "R8: a quote that's due 200 ms before the deadline counts, even after twelv
 }
 
 // The player never gives these answers before it's canceled, but a real supplier may.
-test "R3: a call that breaks is a failure" with Suppliers = Stubborn {} {
+test "R3: a call that breaks is a failure"
+    with Replies = script_of([[:quote(1s, empty)]]), Suppliers = Player {} {
   Suppliers.ask.answer_next(each(:malformed, :timed_out, :canceled))
   expect gather(policy(1m, tries: 3), wanted, numbered_suppliers(1)) == [outcome(:quoted(empty), 2)]
 }
 
-// The code for the first supplier crashes, while the others are still working on their quotes.
-type FirstCrashes {}
-
-FirstCrashes is Suppliers {
-  fn ask(self, name: Str, _parts: [Part]) -> Suppliers.ask {
-    if name == "s0" { panic("this supplier's code has a bug") }
-    if waits.sleep(1s) { :quote(hood_at(900)) } else { :canceled }
-  }
-}
-
-test "R15: one supplier's crash loses no other's quote" with Suppliers = FirstCrashes {} {
+// The code for the first supplier crashes, while the other is still working on its quote.
+test "R15: one supplier's crash loses no other's quote" {
   sim.allow_panics(2)
-  expect gather(policy(1m, slots: each(1, 12), tries: 2), wanted, numbered_suppliers(2))
-    == [outcome(:failed, 2), outcome(:quoted(hood_at(900)), 1)]
+  replies: List<List<Reply>> = [[:failure(0ms), :failure(0ms)], [:quote(1s, hood_at(900))]]
+  ran = run_with_crashes(policy(1m, slots: each(1, 12), tries: 2), replies, :by_panic)
+  expect ran.outcomes == [outcome(:failed, 2), outcome(:quoted(hood_at(900)), 1)]
 }
 
-test "R4: once gathering is canceled, nobody is called" with Suppliers = Stubborn {} {
+test "R4: once gathering is canceled, nobody is called"
+    with Replies = script_of([[:quote(1s, empty)]]), Suppliers = Player {} {
   expect tasks.limit_waits(0ms, () => gather(policy(1m), wanted, numbered_suppliers(1)))
     == [outcome(:unasked, 0)]
 }
@@ -402,13 +409,16 @@ fn random_scenario(seed: Int, step: Duration, most_tries: Tries) -> (Policy, Lis
   (chosen, replies)
 }
 
-test "P3 and P4: gathering follows the timetable, and never exceeds its slots" (seed: Int) {
-  (chosen, replies) = random_scenario(seed, step: each(100ms, 20s), most_tries: each(4, 10))
-  ran = run_exactly(chosen, replies)
+fn expect_timetable(chosen: Policy, replies: [List<Reply>], ran: Run) {
   expect (ran.outcomes, ran.took) == timetable(chosen, replies)
   expect ran.most_at_once <= chosen.slots
   expect ran.starts.size == ran.outcomes.sum(ended => ended.calls)
   expect ran.starts.all(((_, time)) => time < chosen.deadline)
+}
+
+test "P3 and P4: gathering follows the timetable, and never exceeds its slots" (seed: Int) {
+  (chosen, replies) = random_scenario(seed, step: each(100ms, 20s), most_tries: each(4, 10))
+  expect_timetable(chosen, replies, run_exactly(chosen, replies))
 }
 
 test "P6: a call back that can't come costs nobody else a moment" (seed: Int) {
@@ -433,10 +443,8 @@ test "R8: late timers change no outcome, and never add up to 200 ms" (seed: Int)
 test "P7: calls that crash follow the timetable of calls that fail" (seed: Int, crash: Crash) {
   (chosen, replies) = random_scenario(seed, step: 100ms, most_tries: each(1, 4, 10))
   sim.allow_panics(replies.size * chosen.tries)
-  ran = run_exactly(chosen, replies, crash)
-  expect (ran.outcomes, ran.took) == timetable(chosen, replies)
-  expect ran.most_at_once <= chosen.slots
-  expect ran.starts.size == ran.outcomes.sum(ended => ended.calls)
+  sim.set_max_delay(0ms)
+  expect_timetable(chosen, replies, run_with_crashes(chosen, replies, crash))
 }
 
 test "P3 and P4: whatever the order of tasks, slots hold and late quotes don't count" {
