@@ -1,11 +1,14 @@
 import random
 import sim
 import ./models { timetable }
-import ./playback { Player, Replies, Reply, Script }
+import ./playback { Player, Replies, Reply }
+import ./rigging {
+  Crash, Run, Stubborn, numbered_suppliers, run, run_ahead_of_timers, run_exactly, run_with_crashes,
+  run_with_late_timers, script_of, wanted,
+}
 import ./samples { hood_at, random_policy, random_reply }
 
 const empty = Quote {}
-const wanted: List<Part> = [Part { id: "hood", quantity: 1 }, Part { id: "clip", quantity: 10 }]
 
 fn policy(
   deadline: Duration,
@@ -17,104 +20,6 @@ fn policy(
 }
 
 fn outcome(status: Status, calls: Int) -> Outcome { Outcome { status, calls } }
-
-fn numbered_suppliers(count: Size) -> List<Supplier> {
-  List.filled_by(count, at => Supplier { name: "s{at}", fee: 0 })
-}
-
-shared port Traffic = CallLog { begin, end, most_at_once, starts }
-
-type CallLog { under_way: Int = 0, most: Int = 0, started: List<(Text, MonotonicTime)> = [] }
-
-fn CallLog.begin(edit self, name: Str, now: MonotonicTime) {
-  @under_way += 1
-  @most = max(@most, @under_way)
-  @started.push((name, now))
-}
-
-fn CallLog.end(edit self) { @under_way -= 1 }
-fn CallLog.most_at_once(self) -> Int { @most }
-fn CallLog.starts(self) -> List<(Text, MonotonicTime)> { @started }
-
-// Logs the calls that pass through it, and checks that each carries the whole order.
-type Watcher {}
-
-Watcher is Suppliers {
-  fn ask(self, name: Str, parts: [Part]) -> Suppliers.ask {
-    expect parts == wanted
-    Traffic.begin(name, Clock.monotonic())
-    answer = Suppliers.ask(name, parts)
-    Traffic.end()
-    answer
-  }
-}
-
-type Crash = by_panic | by_guard | in_helper_task
-
-// Each call that passes through it crashes just as it would have failed, or returned from a cancel.
-type Crasher { crash: Crash }
-
-Crasher is Suppliers {
-  fn ask(self, name: Str, parts: [Part]) -> Suppliers.ask {
-    answer = Suppliers.ask(name, parts)
-    if answer is :quote(_) | :busy(_) { return answer }
-    match @crash {
-      :by_panic => panic("this supplier's code has a bug")
-      :by_guard => quote_hood(-1)
-      :in_helper_task => tasks.map([-1], cents => quote_hood(cents))[0]
-    }
-  }
-}
-
-// A guard fails unless the price is within the limits.
-fn quote_hood(cents: Int) -> Suppliers.ask { :quote(hood_at(cents)) }
-
-data Run {
-  outcomes: List<Outcome>,
-  took: Duration,
-  starts: List<(Text, Duration)>,
-  most_at_once: Int,
-}
-
-// The suppliers are called s0, s1 and so on, and each has a list of replies.
-fn script_of(replies: [List<Reply>]) -> Script {
-  var script = Script()
-  for at, list in replies {
-    for reply in list { script.add("s{at}", reply) }
-  }
-
-  script
-}
-
-// The caller provides the suppliers, with a Watcher among them.
-fn record_run(policy: Policy, supplier_count: Size) -> Run {
-  start = Clock.monotonic()
-  outcomes = gather(policy, wanted, numbered_suppliers(supplier_count))
-  Run {
-    outcomes,
-    took: Clock.monotonic() - start,
-    starts: Traffic.starts().map(((name, time)) => (name, time - start)),
-    most_at_once: Traffic.most_at_once(),
-  }
-}
-
-fn run(policy: Policy, replies: [List<Reply>]) -> Run {
-  with Traffic = CallLog {}, Replies = script_of(replies), Suppliers = Player {} {
-    with Suppliers = Watcher {} { record_run(policy, replies.size) }
-  }
-}
-
-fn run_exactly(policy: Policy, replies: [List<Reply>]) -> Run {
-  sim.set_max_delay(0ms)
-  run(policy, replies)
-}
-
-// The Crasher goes around the Watcher, so that a call's end is logged before it crashes.
-fn run_with_crashes(policy: Policy, replies: [List<Reply>], crash: Crash) -> Run {
-  with Traffic = CallLog {}, Replies = script_of(replies), Suppliers = Player {} {
-    with Suppliers = Watcher {}, Suppliers = Crasher { crash } { record_run(policy, replies.size) }
-  }
-}
 
 test "R1: free slots are taken in order, and a slot is held through a pause" {
   ran = run_exactly(policy(1m, slots: 2, tries: 2), [
@@ -262,53 +167,11 @@ test "R14: the pause after a failure or a timeout keeps its slot, even past the 
   expect ran.took == 1s
 }
 
-// Quotes after a second, even if it has been canceled.
-type Stubborn {}
-
-Stubborn is Suppliers {
-  fn ask(self, _name: Str, _parts: [Part]) -> Suppliers.ask {
-    _ = tasks.uncanceled(1m, () => tasks.sleep(1s))
-    :quote(empty)
-  }
-}
-
 test "P4: a quote doesn't count just because its supplier ignored the cancel"
     with Suppliers = Stubborn {} {
   one = numbered_suppliers(1)
   expect gather(policy(500ms), [], one) == [outcome(:late, 1)]
   expect gather(policy(1m, timeout: 500ms), [], one) == [outcome(:failed, 1)]
-}
-
-// A timer can fire late. Here the clock jumps ahead during each call, and the timers don't notice.
-shared port Jumps = JumpLog { add, total }
-
-type JumpLog { sum: Duration = 0ms }
-
-fn JumpLog.add(edit self, jump: Duration) { @sum += jump }
-fn JumpLog.total(self) -> Duration { @sum }
-
-type JumpingClock {}
-
-JumpingClock is Clock {
-  forward now, monotonic_micros
-  fn monotonic(self) -> MonotonicTime { Clock.monotonic() + Jumps.total() }
-}
-
-type Jumper { delay: Duration, answer: Suppliers.ask }
-
-Jumper is Suppliers {
-  fn ask(self, _name: Str, _parts: [Part]) -> Suppliers.ask {
-    Jumps.add(@delay)
-    @answer
-  }
-}
-
-// Gathers from two suppliers, who both give this answer after this delay, before any timer fires.
-fn run_ahead_of_timers(policy: Policy, delay: Duration, answer: Suppliers.ask) -> List<Outcome> {
-  sim.set_max_delay(0ms)
-  with Jumps = JumpLog {}, Clock = JumpingClock {}, Suppliers = Jumper { delay, answer } {
-    gather(policy, wanted, numbered_suppliers(2))
-  }
 }
 
 test "R2 and R4: the deadline holds even if its timer hasn't fired" {
@@ -338,22 +201,6 @@ test "R13: a busy answer is too late at the timeout, even if its timer hasn't fi
   expect run_ahead_of_timers(limited, 499ms, :busy(10m)) == [outcome(:late, 1), outcome(:late, 1)]
   expect run_ahead_of_timers(limited, each(500ms, 501ms), :busy(10m))
     == [outcome(:failed, 2), outcome(:failed, 2)]
-}
-
-// Linux ends a wait late by up to a thousandth of its length, or a two-hundredth under `nice`.
-// Every timer looks that late by a clock that gains on the timers.
-type GainingClock { start: MonotonicTime }
-
-GainingClock is Clock {
-  forward now, monotonic_micros
-  fn monotonic(self) -> MonotonicTime {
-    time = Clock.monotonic()
-    time + (time - @start) / 200
-  }
-}
-
-fn run_with_late_timers(policy: Policy, replies: [List<Reply>]) -> Run {
-  with Clock = GainingClock { start: Clock.monotonic() } { run_exactly(policy, replies) }
 }
 
 test "R8: a quote that's due 200 ms before the deadline counts, even after eleven long replies" {
