@@ -1,12 +1,8 @@
 // These tests run the real main on a simulated machine.
-import random
 import sim
 import server/scenarios { CommandResult, run_command }
-import ./gathering { Policy }
-import ./models { choose_by_listing, timetable }
-import ./order { Days, Part, Quote, Supplier, Waiting }
-import ./playback { Reply }
-import ./samples { Order, random_order, random_policy, random_quote, random_reply }
+import ./models { expected_run }
+import ./sketches { random_sketch }
 
 // Runs the command beside a file called s.txt. Only waits take time here, so `took` is exact.
 fn expect_run(arguments: Str, scenario: [u8], took: Duration, expected: CommandResult) {
@@ -953,118 +949,8 @@ test "a reply that's never played still has to follow the parts that it names" w
   )
 }
 
-// A scenario whose parts are called p0, p1 and so on, and whose suppliers are s0, s1 and so on.
-data Sketch {
-  policy: Policy,
-  parts: List<Part>,
-  suppliers: List<Supplier>,
-  replies: List<List<Reply>>,
-  need: Days?,
-  waiting: Waiting,
-}
-
-// Quotes are patchy, so that baskets are split and parts go missing.
-fn random_sketch(seed: Int, most_days: Days) -> Sketch {
-  var rng = random.new(seed)
-  policy = random_policy(edit rng, step: 100ms, most_tries: 5)
-  Order { parts, suppliers, need, waiting } = random_order(
-    edit rng,
-    most_parts: 5,
-    most_quantity: 3,
-    most_suppliers: 12,
-    most_fee: 4,
-    most_days: most_days,
-  )
-  replies = suppliers.map(_ => List<Reply>.filled_by(rng.below(6), _ => {
-    quote = random_quote(edit rng, parts, most_days, most_cents: 11, skip_one_in: 2)
-    random_reply(edit rng, quote, step: 100ms, most_steps: 4, quote_weight: 4)
-  }))
-
-  Sketch { policy, parts, suppliers, replies, need, waiting }
-}
-
-fn Sketch.file(self) -> Text {
-  var text = "deadline {@policy.deadline.ms()}\nslots {@policy.slots}\ntries {@policy.tries}\n"
-  if @policy.timeout is some(timeout) { text.add("timeout {timeout.ms()}\n") }
-  if @need is some(days) { text.add("need {days}\n") }
-  if @waiting != Waiting {} {
-    text.add("waiting {@waiting.per_day} {@waiting.free_days}\n")
-  }
-
-  for part in @parts {
-    text.add("part {part.id} {part.quantity}{days_after(" need ", part.need)}\n")
-  }
-
-  for at, supplier in @suppliers {
-    usual = if supplier.days > 0 { " days {supplier.days}" } else { "" }
-    text.add("supplier s{at} {supplier.fee}{usual}\n")
-    for reply in @replies[at] { text.add("reply s{at} {reply_words(reply)}\n") }
-  }
-
-  text
-}
-
-fn days_after(prefix: Str, days: Days?) -> Text {
-  if days is some(given) { "{prefix}{given}" } else { "" }
-}
-
-fn reply_words(reply: Reply) -> Text {
-  match reply {
-    :silent => "silent"
-    :failure(delay) => "{delay.ms()} fail"
-    :busy(delay, wait) => "{delay.ms()} busy {wait.ms()}"
-    :quote(delay, quote) => {
-      prices = quote.prices.map((id, price) => " {id}={price.cents}{days_after("@", price.days)}")
-      "{delay.ms()} quote{prices.join("")}"
-    }
-  }
-}
-
-// What the command should print and how long it should take, by the models alone.
-fn Sketch.expected(self) -> (CommandResult, Duration) {
-  (outcomes, took) = timetable(@policy, @replies)
-  var stdout = "", quotes = List<Quote>()
-  for at, outcome in outcomes {
-    (word, counted): (Str, Quote) = match outcome.status {
-      :quoted(quote) => ("quoted", quote)
-      :failed => ("failed", Quote {})
-      :late => ("late", Quote {})
-      :unasked => ("unasked", Quote {})
-    }
-
-    stdout.add("supplier s{at} {word} {outcome.calls}\n")
-    quotes.push(counted)
-  }
-
-  match choose_by_listing(@parts, @suppliers, quotes, @need, @waiting) {
-    :basket(basket) => {
-      for at, bought in basket.purchases {
-        stdout.add("buy p{at} {@parts[at].quantity} s{bought.supplier} {bought.cost}\n")
-      }
-
-      for at in basket.deliveries { stdout.add("delivery s{at} {@suppliers[at].fee}\n") }
-      for at, bought in basket.purchases {
-        if bought.days != 0 { stdout.add("arrives p{at} {bought.days}\n") }
-      }
-
-      if basket.ready != 0 { stdout.add("ready {basket.ready} {basket.waiting_cost}\n") }
-      (CommandResult { stdout: "{stdout}total {basket.total}\n" }, took)
-    }
-    :short(shortages) => {
-      for shortage in shortages {
-        stdout.add(match shortage.soonest {
-          none => "missing {shortage.part.id}\n"
-          some(offer) => "slow {shortage.part.id} s{offer.supplier} {offer.days} {offer.cost}\n"
-        })
-      }
-
-      (CommandResult { exit_code: 3, stdout }, took)
-    }
-  }
-}
-
 test "the output, exit code and running time are what the models give" (seed: Int) with scenarios {
   sketch = random_sketch(seed, most_days: each(0, 4))
-  (expected, took) = sketch.expected()
+  (expected, took) = expected_run(sketch)
   expect_run("s.txt", sketch.file(), took, expected)
 }

@@ -1,8 +1,11 @@
-// Slow, plain versions of gathering and choosing, which the tests compare the program with.
+// Slow, plain versions of gathering, choosing and the report, which the tests compare the program
+// with.
+import server/scenarios { CommandResult }
 import ./chooser { Basket, Choice, Offer, Shortage }
 import ./gathering { Outcome, Policy, Status }
 import ./order { Days, Part, Quote, Supplier, Waiting }
 import ./playback { Reply }
+import ./sketches { Sketch }
 
 // Works out R1 to R5, R13 and R14 by arithmetic, and returns the outcomes and when gathering ends.
 pub fn timetable(policy: Policy, replies: [List<Reply>]) -> (List<Outcome>, Duration) {
@@ -95,4 +98,47 @@ fn bill(suppliers: [Supplier], waiting: Waiting, purchases: [Offer]) -> Basket {
   total =
     purchases.sum(bought => bought.cost) + deliveries.sum(at => suppliers[at].fee) + waiting_cost
   Basket { purchases, deliveries, ready, waiting_cost, total }
+}
+
+// What the command should print and how long it should take, by the models above alone.
+pub fn expected_run(sketch: Sketch) -> (CommandResult, Duration) {
+  (outcomes, took) = timetable(sketch.policy, sketch.replies)
+  var stdout = "", quotes = List<Quote>()
+  for at, outcome in outcomes {
+    (word, counted): (Str, Quote) = match outcome.status {
+      :quoted(quote) => ("quoted", quote)
+      :failed => ("failed", Quote {})
+      :late => ("late", Quote {})
+      :unasked => ("unasked", Quote {})
+    }
+
+    stdout.add("supplier s{at} {word} {outcome.calls}\n")
+    quotes.push(counted)
+  }
+
+  match choose_by_listing(sketch.parts, sketch.suppliers, quotes, sketch.need, sketch.waiting) {
+    :basket(basket) => {
+      for at, bought in basket.purchases {
+        stdout.add("buy p{at} {sketch.parts[at].quantity} s{bought.supplier} {bought.cost}\n")
+      }
+
+      for at in basket.deliveries { stdout.add("delivery s{at} {sketch.suppliers[at].fee}\n") }
+      for at, bought in basket.purchases {
+        if bought.days != 0 { stdout.add("arrives p{at} {bought.days}\n") }
+      }
+
+      if basket.ready != 0 { stdout.add("ready {basket.ready} {basket.waiting_cost}\n") }
+      (CommandResult { stdout: "{stdout}total {basket.total}\n" }, took)
+    }
+    :short(shortages) => {
+      for shortage in shortages {
+        stdout.add(match shortage.soonest {
+          none => "missing {shortage.part.id}\n"
+          some(offer) => "slow {shortage.part.id} s{offer.supplier} {offer.days} {offer.cost}\n"
+        })
+      }
+
+      (CommandResult { exit_code: 3, stdout }, took)
+    }
+  }
 }
