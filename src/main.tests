@@ -1,4 +1,10 @@
 // These tests run the real main on a simulated machine.
+//
+// This file has the helpers that run it, and compares it with the models. A case that's written by
+// hand goes in cases/, in the file for the rule that it shows:
+//
+//   file_form.tests  what a file may hold, and its limits
+//   refusals.tests   wrong arguments, and files that are unreadable or malformed
 import sim
 import server/scenarios { CommandResult, run_command }
 import ./models { expected_run }
@@ -15,11 +21,11 @@ fn expect_run(arguments: Str, scenario: [u8], took: Duration, expected: CommandR
 }
 
 // `output` is without its last line end.
-fn expect_answer(scenario: Str, took: Duration, exit_code: u8, output: Str) {
+pub fn expect_answer(scenario: Str, took: Duration, exit_code: u8, output: Str) {
   expect_run("s.txt", scenario, took, CommandResult { exit_code, stdout: "{output}\n" })
 }
 
-fn expect_refusal(arguments: Str, scenario: [u8], exit_code: u8, message: Str) {
+pub fn expect_refusal(arguments: Str, scenario: [u8], exit_code: u8, message: Str) {
   expect_run(arguments, scenario, 0ms, CommandResult { exit_code, stderr: "{message}\n" })
 }
 
@@ -322,15 +328,6 @@ test "a basket that's ready at once has no lines about days" with scenarios {
   )
 }
 
-test "a waiting cost without its free days is malformed" with scenarios {
-  expect_refusal(
-    "s.txt",
-    "deadline 2000\nwaiting 4000\npart hood 1\n",
-    2,
-    "malformed: line 2: not a setting, a part, a supplier or a reply",
-  )
-}
-
 test "a part's own limit replaces the setting, tighter or looser" with scenarios {
   expect_answer(
     """
@@ -389,15 +386,6 @@ test "slow and missing parts come in one group, and a late quote isn't offered" 
       missing emblem
       slow lamp acme 3 700
       """,
-  )
-}
-
-test "a lead time of over a year is malformed" with scenarios {
-  expect_refusal(
-    "s.txt",
-    "deadline 2000\npart hood 1\nsupplier acme 0\nreply acme 0 quote hood=5@366\n",
-    2,
-    "malformed: line 4: a number isn't digits within its limits",
   )
 }
 
@@ -722,98 +710,6 @@ test "a long wait that isn't heard doesn't make its supplier late" with scenario
   )
 }
 
-test "a wait that's too long or missing is malformed" with scenarios {
-  start = "deadline 2000\ntries 2\npart hood 1\nsupplier acme 500\nsupplier bolt 300\n"
-  expect_refusal(
-    "s.txt",
-    "{start}reply acme 0 busy 600001\n",
-    2,
-    "malformed: line 6: a number isn't digits within its limits",
-  )
-  expect_refusal(
-    "s.txt",
-    "{start}reply acme 100 busy\n",
-    2,
-    "malformed: line 6: not a setting, a part, a supplier or a reply",
-  )
-}
-
-test "a repeated part is malformed" with scenarios {
-  expect_refusal(
-    "s.txt",
-    "deadline 500\npart hood 1\npart hood 2\n",
-    2,
-    "malformed: line 3: this part was declared before",
-  )
-}
-
-test "the deadline may come last, with no newline after it" with scenarios {
-  expect_answer(
-    """
-      part hood 1
-      supplier acme 0
-      supplier bolt 0
-      reply acme 0 busy 500
-      reply acme 0 quote hood=100
-      reply bolt 0 quote hood=900
-      deadline 3000
-      """,
-    took: 0ms,
-    exit_code: 0,
-    """
-      supplier acme failed 1
-      supplier bolt quoted 1
-      buy hood 1 bolt 900
-      delivery bolt 0
-      total 900
-      """,
-  )
-}
-
-test "a file that's cut inside a price, and so loses its deadline, is malformed" with scenarios {
-  expect_refusal(
-    "s.txt",
-    """
-      part hood 1
-      supplier acme 0
-      supplier bolt 0
-      reply bolt 0 quote hood=900
-      reply acme 0 quote hood=28
-      """,
-    2,
-    "malformed: there's no deadline",
-  )
-}
-
-test "an empty file is malformed" with scenarios {
-  expect_refusal("s.txt", "", 2, "malformed: there's no deadline")
-}
-
-test "an absent file can't be read" with scenarios {
-  expect_refusal("absent.txt", "", 1, `cannot read: "absent.txt": no such file or folder`)
-}
-
-test "there has to be exactly one argument" with scenarios {
-  expect_refusal(each("", "s.txt s.txt"), "deadline 1\npart hood 1\n", 2, "usage: quotes SCENARIO")
-}
-
-test "extra spaces, CRLF and leading zeros don't reach the output" with scenarios {
-  expect_answer(
-    "  deadline   02000 \r\n\r\npart hood 002\r\n   \r\n"
-      + "supplier acme 0050 days 01\r\nreply  acme 000 quote  hood=0900\r\n",
-    took: 0ms,
-    exit_code: 0,
-    """
-      supplier acme quoted 1
-      buy hood 2 acme 1800
-      delivery acme 50
-      arrives hood 1
-      ready 1 0
-      total 1850
-      """,
-  )
-}
-
 test "an empty quote counts, so its supplier isn't called again" with scenarios {
   expect_answer(
     """
@@ -829,57 +725,6 @@ test "an empty quote counts, so its supplier isn't called again" with scenarios 
     """
       supplier acme quoted 1
       missing hood
-      """,
-  )
-}
-
-test "a keyword may be a name or an ID, and case matters" with scenarios {
-  expect_answer(
-    """
-      deadline 2000
-      part need 1 need 2
-      part Need 3
-      supplier days 10 days 2
-      supplier need 20
-      reply days 0 quote need=100 Need=90
-      reply need 0 quote need=1@3 Need=50
-      """,
-    took: 0ms,
-    exit_code: 0,
-    """
-      supplier days quoted 1
-      supplier need quoted 1
-      buy need 1 days 100
-      buy Need 3 need 150
-      delivery days 10
-      delivery need 20
-      arrives need 2
-      ready 2 0
-      total 280
-      """,
-  )
-}
-
-test "the greatest amounts add up exactly" with scenarios {
-  expect_answer(
-    """
-      deadline 600000
-      waiting 100000000 0
-      part hood 1000
-      part door 1000
-      supplier acme 100000000 days 365
-      reply acme 0 quote hood=100000000 door=100000000@0
-      """,
-    took: 0ms,
-    exit_code: 0,
-    """
-      supplier acme quoted 1
-      buy hood 1000 acme 100000000000
-      buy door 1000 acme 100000000000
-      delivery acme 100000000
-      arrives hood 365
-      ready 365 36500000000
-      total 236600000000
       """,
   )
 }
@@ -930,22 +775,6 @@ test "a tie between slow offers goes to the preferred supplier, whatever its fee
       supplier bolt quoted 1
       slow lamp acme 1 1400
       """,
-  )
-}
-
-test "a reply that's never played still has to follow the parts that it names" with scenarios {
-  expect_refusal(
-    "s.txt",
-    """
-      deadline 2000
-      part hood 1
-      supplier acme 0
-      reply acme 0 quote hood=900
-      reply acme 0 quote lamp=50
-      part lamp 1
-      """,
-    2,
-    "malformed: line 5: a part has to be declared before it's quoted",
   )
 }
 
