@@ -3,6 +3,8 @@
 // This file has the helpers that run it, and compares it with the models. A case that's written by
 // hand goes in cases/, in the file for the rule that it shows:
 //
+//   calls.tests      slots, timeouts, tries and the deadline (R1 to R5)
+//   costs.tests      prices, fees and ties (R6 and R7)
 //   file_form.tests  what a file may hold, and its limits
 //   refusals.tests   wrong arguments, and files that are unreadable or malformed
 import sim
@@ -29,173 +31,6 @@ pub fn expect_refusal(arguments: Str, scenario: [u8], exit_code: u8, message: St
   expect_run(arguments, scenario, 0ms, CommandResult { exit_code, stderr: "{message}\n" })
 }
 
-test "suppliers are asked at once, and a basket may be split" with scenarios {
-  expect_answer(
-    """
-      deadline 1000
-      part bumper 1
-      part clip 10
-      supplier acme 500
-      supplier bolt 300
-      reply acme 600 quote bumper=20000 clip=100
-      reply bolt 600 quote bumper=21000 clip=40
-      """,
-    took: 600ms,
-    exit_code: 0,
-    """
-      supplier acme quoted 1
-      supplier bolt quoted 1
-      buy bumper 1 acme 20000
-      buy clip 10 bolt 400
-      delivery acme 500
-      delivery bolt 300
-      total 21200
-      """,
-  )
-}
-
-test "one delivery beats two" with scenarios {
-  expect_answer(
-    """
-      deadline 60000
-      part hood 1
-      part lamp 1
-      supplier acme 500
-      supplier bolt 900
-      reply acme 100 quote hood=10000 lamp=5000
-      reply bolt 100 quote lamp=4500
-      """,
-    took: 100ms,
-    exit_code: 0,
-    """
-      supplier acme quoted 1
-      supplier bolt quoted 1
-      buy hood 1 acme 10000
-      buy lamp 1 acme 5000
-      delivery acme 500
-      total 15500
-      """,
-  )
-}
-
-test "a tie goes to the preferred supplier, and not the quickest" with scenarios {
-  expect_answer(
-    """
-      deadline 2000
-      part door 2
-      supplier zed 0
-      supplier acme 200
-      reply zed 500 quote door=1000
-      reply acme 0 quote door=900
-      """,
-    took: 500ms,
-    exit_code: 0,
-    """
-      supplier zed quoted 1
-      supplier acme quoted 1
-      buy door 2 zed 2000
-      delivery zed 0
-      total 2000
-      """,
-  )
-}
-
-test "a late quote doesn't count, and a freed slot is taken" with scenarios {
-  expect_answer(
-    """
-      deadline 800
-      slots 2
-      part hood 1
-      supplier acme 0
-      supplier bolt 0
-      supplier cole 50
-      reply acme 1400 quote hood=100
-      reply bolt 100 quote hood=900
-      reply cole 100 quote hood=800
-      """,
-    took: 800ms,
-    exit_code: 0,
-    """
-      supplier acme late 1
-      supplier bolt quoted 1
-      supplier cole quoted 1
-      buy hood 1 cole 800
-      delivery cole 50
-      total 850
-      """,
-  )
-}
-
-test "timeouts and failures are tried again" with scenarios {
-  expect_answer(
-    """
-      deadline 3000
-      timeout 400
-      tries 2
-      part hood 1
-      supplier acme 0
-      supplier bolt 0
-      supplier cole 0
-      reply acme 900 quote hood=100
-      reply acme 100 quote hood=900
-      reply bolt 0 fail
-      reply bolt 0 fail
-      reply bolt 0 quote hood=1
-      """,
-    took: 1s,
-    exit_code: 0,
-    """
-      supplier acme quoted 2
-      supplier bolt failed 2
-      supplier cole failed 2
-      buy hood 1 acme 900
-      delivery acme 0
-      total 900
-      """,
-  )
-}
-
-test "a silent supplier keeps the only slot" with scenarios {
-  expect_answer(
-    """
-      deadline 700
-      slots 1
-      part hood 1
-      part lamp 2
-      supplier acme 0
-      supplier bolt 0
-      supplier cole 0
-      reply acme 100 quote hood=900
-      reply bolt silent
-      reply cole 0 quote hood=800 lamp=50
-      """,
-    took: 700ms,
-    exit_code: 3,
-    """
-      supplier acme quoted 1
-      supplier bolt late 1
-      supplier cole unasked 0
-      missing lamp
-      """,
-  )
-}
-
-test "with no suppliers, every part is missing" with scenarios {
-  expect_answer(
-    """
-      deadline 60000
-      part lamp 1
-      part hood 1
-      """,
-    took: 0ms,
-    exit_code: 3,
-    """
-      missing lamp
-      missing hood
-      """,
-  )
-}
-
 test "a price's own lead time replaces the usual one, shorter or longer" with scenarios {
   expect_answer(
     """
@@ -218,34 +53,6 @@ test "a price's own lead time replaces the usual one, shorter or longer" with sc
       arrives lamp 2
       ready 6 0
       total 51000
-      """,
-  )
-}
-
-test "between equal totals the sooner basket wins, and then the preferred supplier" with scenarios {
-  expect_answer(
-    """
-      deadline 2000
-      part hood 1
-      part lamp 1
-      supplier acme 0
-      supplier bolt 0
-      reply acme 0 quote hood=1000@5 lamp=500@3
-      reply bolt 0 quote hood=1000@3 lamp=500@1
-      """,
-    took: 0ms,
-    exit_code: 0,
-    """
-      supplier acme quoted 1
-      supplier bolt quoted 1
-      buy hood 1 bolt 1000
-      buy lamp 1 acme 500
-      delivery acme 0
-      delivery bolt 0
-      arrives hood 3
-      arrives lamp 3
-      ready 3 0
-      total 1500
       """,
   )
 }
@@ -706,25 +513,6 @@ test "a long wait that isn't heard doesn't make its supplier late" with scenario
       buy hood 1 acme 100
       delivery acme 0
       total 100
-      """,
-  )
-}
-
-test "an empty quote counts, so its supplier isn't called again" with scenarios {
-  expect_answer(
-    """
-      deadline 3000
-      tries 3
-      part hood 1
-      supplier acme 0
-      reply acme 0 quote
-      reply acme 0 quote hood=900
-      """,
-    took: 0ms,
-    exit_code: 3,
-    """
-      supplier acme quoted 1
-      missing hood
       """,
   )
 }
